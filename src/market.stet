@@ -1,0 +1,154 @@
+// A port's prices, and how its cargo is shared among the boats at its berths.
+
+import ./news { Quote }
+
+// Bounds the numbers that files give, so that prices and purses stay far from overflow.
+pub const max_amount = 1_000_000
+
+pub type Amount = Int where 0 <= it <= max_amount
+pub type Change = Int where -max_amount <= it <= max_amount
+
+// A port's warehouse for one good. The price falls evenly from `dearest` for the first crate in it
+// to `cheapest` for the last that fits. With no room, the port doesn't deal in that good.
+pub data Stall {
+  stock: Amount = 0,
+  room: Amount = 0,
+  cheapest: Amount = 0,
+  dearest: Amount = 0,
+  least_change: Change = 0,
+  most_change: Change = 0,
+} where stock <= room and cheapest <= dearest and least_change <= most_change
+
+// A crate is priced by its place in the warehouse, whichever way it's going. So nobody can make
+// money by buying a port's stock and selling it straight back.
+fn Stall.price_of(self, crate: Int) -> Size {
+  require 1 <= crate <= @room
+  claim @cheapest <= result <= @dearest
+
+  if crate == 1 { return @dearest }
+  @dearest - (@dearest - @cheapest) * (crate - 1) / (@room - 1)
+}
+
+pub fn Stall.quote(self) -> Quote {
+  Quote {
+    stock: @stock,
+    buy_at: if @stock > 0 { @price_of(@stock) } else { none },
+    sell_at: if @stock < @room { @price_of(@stock + 1) } else { none },
+  }
+}
+
+// The town makes or uses some crates. It can't use what it lacks, or store more than fits.
+pub fn Stall.restock(edit self, change: Int) { @stock = (@stock + change).clamp(0, @room) }
+
+pub type Side = buy | sell
+
+// An order for up to `crates` of a good. `limit` is the most to pay for each, or the least to take.
+pub data Trade { side: Side, good: Size, crates: Amount, limit: Amount }
+
+// What a boat carries. `cargo` has the crates of each good.
+pub type Hold {
+  pub readonly capacity: Amount,
+  pub readonly coins: Size,
+  pub readonly cargo: List<Size>,
+}
+  claim @cargo.sum() <= @capacity
+
+pub fn Hold.new(capacity: Amount, coins: Amount, goods: Size) -> Hold {
+  Hold { capacity, coins, cargo: List.filled(goods, 0) }
+}
+
+pub spec fn Hold.crates_of(self, good: Int) -> Int { @cargo.get(good) else 0 }
+
+// Buys or sells one crate, and returns whether it could.
+fn Hold.deal(edit self, edit stall: Stall, trade: Trade) -> Bool {
+  require trade.good < @cargo.size
+  spec quote = (old stall).quote()
+  spec had = (old self).crates_of(trade.good)
+
+  claim result == match trade.side {
+    :buy => quote.buy_at is some(price)
+      and price <= min(trade.limit, old @coins)
+      and (old @cargo).sum() < @capacity
+    :sell => quote.sell_at is some(price) and price >= trade.limit and had > 0
+  }
+
+  // A crate changes hands at the quoted price, and never beyond the player's limit.
+  claim if result and trade.side is :buy {
+    @crates_of(trade.good) == had + 1
+      and quote.buy_at == old @coins - @coins
+      and old @coins - @coins <= trade.limit
+  }
+
+  claim if result and trade.side is :sell {
+    @crates_of(trade.good) == had - 1
+      and quote.sell_at == @coins - old @coins
+      and @coins - old @coins >= trade.limit
+  }
+
+  claim if not result { self == old self }
+  claim stall.stock + @crates_of(trade.good) == old stall.stock + had
+  claim every good: Int {
+    good == trade.good or @crates_of(good) == (old self).crates_of(good)
+  }
+
+  match trade.side {
+    :buy => {
+      price = stall.quote().buy_at else return false
+      if price > trade.limit or price > @coins or @cargo.sum() == @capacity { return false }
+      @coins -= price
+      @cargo[trade.good] += 1
+      stall.stock -= 1
+    }
+    :sell => {
+      price = stall.quote().sell_at else return false
+      if price < trade.limit or @cargo[trade.good] == 0 { return false }
+      @coins += price
+      @cargo[trade.good] -= 1
+      stall.stock += 1
+    }
+  }
+
+  true
+}
+
+// A boat at a berth, with what it has still to trade.
+pub data Trader { boat: Size, trades: List<Trade> }
+
+// The traders take turns, a crate at a time, until none can do any more. So scarce cargo is shared
+// evenly, and so are the best prices. `holds` has every boat's hold, and `stalls` every good's.
+pub fn trade(edit stalls: [Stall], edit holds: [Hold], take traders: List<Trader>) {
+  // No crate is made or lost.
+  claim every good in 0..stalls.size {
+    stalls[good].stock + crates_aboard(holds, good)
+      == (old stalls)[good].stock + crates_aboard(old holds, good)
+  }
+
+  var is_busy = true
+  while is_busy {
+    is_busy = false
+    for edit trader in traders {
+      if deal_next(edit stalls, edit holds[trader.boat], edit trader.trades) { is_busy = true }
+    }
+  }
+}
+
+pub spec fn crates_aboard(holds: [Hold], good: Int) -> Int {
+  holds.sum(hold => hold.crates_of(good))
+}
+
+// Deals one crate of the first trade that can still be done, and returns whether there was one.
+fn deal_next(edit stalls: [Stall], edit hold: Hold, edit trades: [Trade]) -> Bool {
+  claim every good in 0..stalls.size {
+    stalls[good].stock + hold.crates_of(good)
+      == (old stalls)[good].stock + (old hold).crates_of(good)
+  }
+
+  for edit wanted in trades {
+    if wanted.crates > 0 and hold.deal(edit stalls[wanted.good], wanted) {
+      wanted.crates -= 1
+      return true
+    }
+  }
+
+  false
+}
