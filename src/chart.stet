@@ -1,0 +1,31 @@
+// What every player knows from the start, and what never changes. Goods, ports, players and boats
+// are known everywhere by their positions in these lists.
+
+import ./market { Amount }
+
+pub data Chart {
+  game: Text,
+  goods: List<Text> = [],
+  ports: List<Port> = [],
+  players: List<Player> = [],
+  boats: List<Boat> = [],
+}
+
+// The coast is a line, and `league` is how far along it the port lies.
+pub data Port { name: Text, league: Amount, berths: Amount }
+
+// `home` is a port.
+pub data Player { name: Text, home: Size }
+
+// `owner` is a player, and `capacity` is in crates.
+pub data Boat { name: Text, owner: Size, capacity: Amount }
+
+pub fn Chart.find_good(self, name: Str) -> Int? { @goods.find_where(good => good == name) }
+pub fn Chart.find_port(self, name: Str) -> Int? { @ports.find_where(port => port.name == name) }
+pub fn Chart.find_boat(self, name: Str) -> Int? { @boats.find_where(boat => boat.name == name) }
+
+pub fn Chart.find_player(self, name: Str) -> Int? {
+  @players.find_where(player => player.name == name)
+}
+
+pub fn Chart.home_league(self, player: Size) -> Size { @ports[@players[player].home].league }
