@@ -9,6 +9,9 @@ pub type Problem =
   | bad_number(Text)
   | unknown_name(Text)
   | repeated(Text)
+  | wrong_game(Text)
+  | wrong_turn(Size)
+  | not_your_boat(Text)
 
 // Why a file was refused. Lines count from 1.
 pub data Mistake { line: Size, problem: Problem }
@@ -22,6 +25,9 @@ pub Mistake is Shown {
       :bad_number(word) => "`{word}` isn't a whole number in the allowed range"
       :unknown_name(word) => "`{word}` isn't a name that fits here"
       :repeated(word) => "`{word}` is given twice"
+      :wrong_game(game) => "the game being played is {game}"
+      :wrong_turn(turn) => "the turn being played is {turn}"
+      :not_your_boat(boat) => "{boat} is another player's boat"
     }
 
     "line {@line}: {reason}"
