@@ -39,6 +39,8 @@ pub data Line { number: Size, words: List<Text> }
 // Returns the lines that have words, up to and including `end`. Without that mark, a file that was
 // half copied to a memory stick could pass for a whole one.
 pub fn read_lines(file: [u8]) -> List<Line> fails Mistake {
+  claim if succeeds { result.size > 0 and result[result.size - 1].words is ["end"] }
+
   var lines = List<Line>(), number = 0, has_ended = false
   for raw in (file.strip_prefix("\u{feff}") else file).split('\n') {
     number += 1

@@ -14,9 +14,12 @@ pub type Kind = voyage | standing
 
 pub data Route { kind: Kind, boat: Size, calls: List<Call> = [] }
 
-pub data Orders { player: Size, revision: Size, routes: List<Route> }
+pub data Orders { player: Size, revision: Int, routes: List<Route> }
 
 pub fn read_orders(file: [u8], chart: Chart, turn: Size) -> Orders fails Mistake {
+  // No file, however damaged, can stop a turn.
+  claim never panics
+
   // Nobody gives orders to another player's boat.
   claim if succeeds {
     every route in result.routes { chart.boats.get(route.boat)?.owner == result.player }
@@ -51,6 +54,8 @@ pub fn read_orders(file: [u8], chart: Chart, turn: Size) -> Orders fails Mistake
 
 // Checks the first three lines, and returns the player that they name.
 fn read_heading(lines: [Line], chart: Chart, turn: Size) -> Size {
+  require lines.size > 0 and lines[lines.size - 1].words is ["end"]
+
   // The last line is `end`, which none of these match, so each that passes has another after it.
   ["game", game] = lines[0].words else fail lines[0].mistake(:expected("`game NAME`"))
   if game != chart.game { fail lines[0].mistake(:wrong_game(chart.game)) }

@@ -39,6 +39,11 @@ test "a file needs no routes, and is revision 1 unless it says otherwise" {
     == Orders { player: 1, revision: 1, routes: [] }
 }
 
+test "a revision can be as large as an Int" {
+  file = sample.replace("revision 2", "revision {Int.max_value()}")
+  expect read_on_turn_3(file).revision == Int.max_value()
+}
+
 test "a file that's cut off anywhere is refused" {
   expect read_on_turn_3(sample.bytes[..each(0..sample.size)]) fails Mistake { .. }
 }

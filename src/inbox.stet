@@ -1,0 +1,115 @@
+// Decides which of a turn's files count, from what they say and never from when they came.
+
+import ./chart { Chart }
+import ./lines { Mistake }
+import ./orders { Orders, read_orders }
+
+// What became of a file. Each case but `refused` holds the player whose file it is.
+pub type Verdict =
+  | accepted(Size)
+  // The player has a file with a higher revision.
+  | replaced(Size)
+  // The player has different orders with the same revision, so counts as missing.
+  | conflicting(Size)
+  | refused(Mistake)
+
+// Returns each player's orders, or none for a player who's missing.
+pub fn orders_by_player(files: [List<u8>], chart: Chart, turn: Size) -> List<Orders?> {
+  claim result.size == chart.players.size
+  claim readable(files, chart, turn) returns _
+  claim every player, orders in result { orders == choose(readable(files, chart, turn), player) }
+
+  handed_in = readable(files, chart, turn)
+  List.filled_by(chart.players.size, player => choose(handed_in, player))
+}
+
+// Returns a verdict for each file.
+pub fn judge(files: [List<u8>], chart: Chart, turn: Size) -> List<Verdict> {
+  handed_in = readable(files, chart, turn)
+  files.map(file => {
+    orders = read_orders(file, chart, turn) catch mistake { return Verdict.refused(mistake) }
+    if choose(handed_in, orders.player) == orders { return :accepted(orders.player) }
+
+    is_replaced =
+      handed_in.any(other => other.player == orders.player and other.revision > orders.revision)
+    if is_replaced { :replaced(orders.player) } else { :conflicting(orders.player) }
+  })
+}
+
+fn readable(files: [List<u8>], chart: Chart, turn: Size) -> List<Orders> {
+  claim every orders in result {
+    any file in files { orders_in(file, chart, turn) == orders }
+  }
+
+  claim every file in files {
+    if orders_in(file, chart, turn) is some(orders) { result.has(orders) }
+  }
+
+  files.filter_map(file => orders_in(file, chart, turn))
+}
+
+// `judge` is what tells the caller why a file was left out.
+fn orders_in(file: [u8], chart: Chart, turn: Size) -> Orders? {
+  read_orders(file, chart, turn) catch _ { none }
+}
+
+// Whether these orders were handed in, and all of their player's others have lower revisions.
+spec fn is_last_word(orders: Orders, handed_in: [Orders]) -> Bool {
+  handed_in.has(orders) and every other in handed_in {
+    other.player != orders.player or other == orders or other.revision < orders.revision
+  }
+}
+
+fn choose(handed_in: [Orders], player: Size) -> Orders? {
+  claim if result is some(orders) { orders.player == player and is_last_word(orders, handed_in) }
+  claim every orders in handed_in {
+    if orders.player == player and is_last_word(orders, handed_in) { result == orders }
+  }
+
+  theirs = handed_in.filter(orders => orders.player == player)
+  latest = try theirs.max_by(orders => orders.revision)
+  if theirs.any(other => other.revision == latest.revision and other != latest) { return none }
+  latest
+}
+
+pub spec fn are_same_files(a: [List<u8>], b: [List<u8>]) -> Bool {
+  (every file in a { b.has(file) }) and every file in b { a.has(file) }
+}
+
+// The same orders count, however the files are shuffled or repeated.
+pub proof fn arrival_is_ignored(a: [List<u8>], b: [List<u8>], chart: Chart, turn: Size) {
+  require are_same_files(a, b)
+  claim if orders_by_player(a, chart, turn) returns from_a {
+    if orders_by_player(b, chart, turn) returns from_b { from_a == from_b }
+  }
+
+  nothing_is_missed(a, b, chart, turn)
+  nothing_is_missed(b, a, chart, turn)
+  if readable(a, chart, turn) returns in_a {
+    if readable(b, chart, turn) returns in_b {
+      prove every player in 0..chart.players.size {
+        choose(in_a, player) == choose(in_b, player)
+      } by {
+        choice_ignores_order(in_a, in_b, player)
+      }
+    }
+  }
+}
+
+proof fn nothing_is_missed(a: [List<u8>], b: [List<u8>], chart: Chart, turn: Size) {
+  require every file in a { b.has(file) }
+  claim if readable(a, chart, turn) returns in_a {
+    if readable(b, chart, turn) returns in_b {
+      every orders in in_a { in_b.has(orders) }
+    }
+  }
+}
+
+proof fn choice_ignores_order(a: List<Orders>, b: List<Orders>, player: Size) {
+  require every orders in a { b.has(orders) }
+  require every orders in b { a.has(orders) }
+  claim choose(a, player) == choose(b, player)
+
+  if choose(a, player) is some(orders) { prove is_last_word(orders, b) }
+  if choose(b, player) is some(orders) { prove is_last_word(orders, a) }
+}
