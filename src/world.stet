@@ -4,6 +4,8 @@ import random
 import ./berths { Waiting }
 import ./chart { Chart }
 import ./market { Hold, Stall, Trader }
+import ./meetings { spread, was_told }
+import ./news { BoatNews, Logbook, MarketNews, News, Subject }
 import ./orders { Orders }
 import ./sailing { Course, Instructions }
 import ./setup { Setup }
@@ -21,11 +23,14 @@ pub data World {
   instructions: List<Instructions>,
   courses: List<Course>,
   holds: List<Hold>,
+  logbooks: List<Logbook>,
+  // For each player, the news that boats have brought to their home port.
+  homes: List<Logbook>,
 }
 
 pub fn World.new(setup: Setup) -> World {
   chart = setup.chart
-  World {
+  var world = World {
     chart,
     seed: setup.seed,
     day: 0,
@@ -35,7 +40,12 @@ pub fn World.new(setup: Setup) -> World {
     holds: List.filled_by(chart.boats.size, boat => {
       Hold.new(chart.boats[boat].capacity, setup.purses[boat], chart.goods.size)
     }),
+    logbooks: List.filled(chart.boats.size, Logbook.new()),
+    homes: List.filled(chart.players.size, Logbook.new()),
   }
+
+  world.spend_night()
+  world
 }
 
 // The turn that's to be played next, counting from 1.
@@ -43,13 +53,46 @@ pub fn World.turn(self) -> Size { @day / days_in_turn + 1 }
 
 // `orders` has each player's, or none for one who's missing.
 pub fn World.play_turn(edit self, orders: [Orders?]) {
+  claim @is_as_fresh_as(old self)
+
   sailing.leave_at_home(edit @instructions, orders, @chart)
   for _ in 0..days_in_turn { @play_day() }
 }
 
-fn World.play_day(edit self) {
-  @day += 1
+// No boat or home has older news on any subject than it had in `earlier`.
+pub spec fn World.is_as_fresh_as(self, earlier: World) -> Bool {
+  are_as_fresh(@logbooks, earlier.logbooks) and are_as_fresh(@homes, earlier.homes)
+}
 
+spec fn are_as_fresh(later: [Logbook], earlier: [Logbook]) -> Bool {
+  later.size == earlier.size and every i in 0..later.size { later[i].is_as_fresh_as(earlier[i]) }
+}
+
+fn World.play_day(edit self) {
+  claim @is_as_fresh_as(old self)
+
+  // A home learns only what's in the logbook of a boat that lies in its port that night.
+  claim @homes_heard_only_boats(old @homes)
+
+  @day += 1
+  at_dawn = @leagues()
+  @sail_and_trade()
+  @meet_at_sea(at_dawn)
+  @spend_night()
+}
+
+spec fn World.homes_heard_only_boats(self, earlier: [Logbook]) -> Bool {
+  earlier.size == @homes.size and every player in 0..@homes.size {
+    every subject: Subject {
+      @homes[player].about(subject) == earlier[player].about(subject)
+        or was_told(@homes[player], subject, @chart.home_league(player), @logbooks, @leagues())
+    }
+  }
+}
+
+fn World.leagues(self) -> List<Size> { @courses.map(course => course.league) }
+
+fn World.sail_and_trade(edit self) {
   // How much is drawn never depends on what the players do, so luck carries no news.
   var luck = random.stream(@seed, @day)
   var lots: List<Size> = List.filled_by(@courses.size, boat => boat)
@@ -93,4 +136,41 @@ fn World.work_port(edit self, port: Size, queue: [Waiting]) {
   }
 
   market.trade(edit @markets[port], edit @holds, traders)
+}
+
+// Boats that cross during the day hail each other. The sum of a boat's two leagues is twice its
+// position at noon.
+fn World.meet_at_sea(edit self, at_dawn: [Size]) {
+  at_noon: List<Size> = List.filled_by(at_dawn.size, boat => at_dawn[boat] + @courses[boat].league)
+  spread(edit @logbooks, at_noon, copy @logbooks, at_noon)
+}
+
+// Each boat writes up its logbook. Those that lie together then share their news, with each other
+// and with the players whose home port it is.
+fn World.spend_night(edit self) {
+  for boat in 0..@courses.size {
+    for news in @seen_from(boat) { @logbooks[boat].note(news) }
+  }
+
+  leagues = @leagues()
+  spread(edit @logbooks, leagues, copy @logbooks, leagues)
+
+  home_leagues: List<Size> = List.filled_by(@homes.size, player => @chart.home_league(player))
+  spread(edit @homes, home_leagues, @logbooks, leagues)
+}
+
+// What a boat sees for itself. Everything is seen at one moment of the day, so two pieces of news
+// with the same subject and date never disagree.
+fn World.seen_from(self, boat: Size) -> List<News> {
+  league = @courses[boat].league
+  hold = @holds[boat]
+  itself = BoatNews { boat, league, coins: hold.coins, cargo: hold.cargo }
+  var seen: List<News> = [News { day: @day, fact: :boat(itself) }]
+
+  if @chart.ports.find_where(port => port.league == league) is some(port) {
+    quotes = @markets[port].map(stall => stall.quote())
+    seen.push(News { day: @day, fact: :market(MarketNews { port, quotes }) })
+  }
+
+  seen
 }

@@ -86,3 +86,81 @@ test "a town's stock changes each day by any amount in its range" {
 
   expect changes == Set.of([1, 2, 3])
 }
+
+const ana = 0
+const beto = 1
+
+fn World.date_at_home(self, player: Size, subject: Subject) -> Size? {
+  @homes[player].about(subject)?.day
+}
+
+test "a game begins with each home knowing only its own port and the boats in it" {
+  world = start()
+  subjects: List<Subject> = [:market(0), :market(1), :market(2), :boat(0), :boat(1), :boat(2)]
+  expect subjects.map(subject => world.date_at_home(ana, subject)) == [0, none, none, 0, 0, none]
+  expect subjects.map(subject => world.date_at_home(beto, subject))
+    == [none, none, 0, none, none, 0]
+}
+
+test "news of a port, and of the boat itself, comes home with the boat" {
+  var world = start()
+  world.tell_ana("voyage Paloma\n{sugar_run}")
+  world.play_days(4)
+  expect world.date_at_home(ana, :market(1)) is none and world.date_at_home(ana, :boat(0)) == 0
+
+  world.play_day()
+  expect world.date_at_home(ana, :boat(0)) == 5
+  expect world.homes[ana].about(:market(1)) is some(News { day: 3, fact: :market(seen) })
+    and seen.quotes[0].stock == 90
+}
+
+test "with no boat in port, even the home market's news grows old" {
+  var world = start()
+  world.tell_ana("voyage Paloma\ncall Baracoa\nvoyage Gaviota\ncall Baracoa")
+  world.play_days(7)
+  expect world.date_at_home(ana, :market(0)) == 0
+}
+
+test "a rival's boat brings news too" {
+  var world = start()
+  world.tell_ana("voyage Paloma\ncall Baracoa")
+  world.play_days(8)
+  expect world.date_at_home(beto, :market(0)) is none
+
+  // It only passed Matanzas, but it lay there for a night.
+  world.play_day()
+  expect world.date_at_home(beto, :market(0)) == 0 and world.date_at_home(beto, :market(1)) == 2
+}
+
+test "boats that cross between two nights exchange news" {
+  var world = start()
+  orders: List<Orders?> = [
+    world.orders_from("Ana", "voyage Paloma\ncall Baracoa"),
+    world.orders_from("Beto", "voyage Tiburón\ncall Habana"),
+  ]
+
+  sailing.leave_at_home(edit world.instructions, orders, world.chart)
+  world.play_days(4)
+  expect world.leagues() == [4, 0, 5] and world.logbooks[0].about(:market(2)) is none
+
+  world.play_day()
+  expect world.leagues() == [5, 0, 4]
+  expect world.logbooks[0].about(:market(2))?.day == 0
+    and world.logbooks[2].about(:boat(0))?.day == 4
+}
+
+test "a boat that comes home with old news doesn't spoil newer news" {
+  var world = start()
+  world.tell_ana("voyage Paloma\ncall Matanzas")
+  world.play_days(5)
+  expect world.date_at_home(ana, :market(1)) == 3
+
+  stale = News { day: 1, fact: :market(MarketNews { port: 1, quotes: [] }) }
+  for edit logbook in world.logbooks {
+    logbook = Logbook.new()
+    logbook.note(stale)
+  }
+
+  world.play_day()
+  expect world.date_at_home(ana, :market(1)) == 3
+}
