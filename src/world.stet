@@ -49,7 +49,9 @@ pub fn World.new(setup: Setup) -> World {
 }
 
 // The turn that's to be played next, counting from 1.
-pub fn World.turn(self) -> Size { @day / days_in_turn + 1 }
+pub fn World.turn(self) -> Size { turn_after(@day) }
+
+pub fn turn_after(day: Size) -> Size { day / days_in_turn + 1 }
 
 // `orders` has each player's, or none for one who's missing.
 pub fn World.play_turn(edit self, orders: [Orders?]) {
