@@ -1,1 +1,62 @@
-// Resolves the turns of a coastal trading game in which news travels only aboard boats.
+// Resolves the turns of a coastal trading game in which news travels only aboard boats. The caller
+// keeps the files and draws the map.
+
+import ./src/chart { Chart }
+import ./src/inbox { Verdict }
+import ./src/lines { Mistake }
+import ./src/report { Report }
+import ./src/setup { read_setup }
+import ./src/world { World }
+
+// A game in progress. What's in it can only be seen through a player's report.
+pub type Game { world: World }
+
+// Starts a game from the contents of a setup file.
+export fn Game.new(setup: [u8]) -> Game fails Mistake {
+  Game { world: World.new(read_setup(setup)) }
+}
+
+// The names of everything, and where the ports lie. All the players may see this.
+export fn Game.chart(self) -> Chart { @world.chart }
+
+// The turn that `play` will resolve next, counting from 1.
+export fn Game.turn(self) -> Size { @world.turn() }
+
+// Says what `play` would do with each order file, and changes nothing.
+export fn Game.check(self, files: [List<u8>]) -> List<Verdict> {
+  inbox.judge(files, @world.chart, @turn())
+}
+
+// Plays one turn from the contents of its order files, and returns a verdict for each. A player
+// with no accepted file is missing, and the turn is played all the same.
+export fn Game.play(edit self, files: [List<u8>]) -> List<Verdict> {
+  // Older news never replaces newer.
+  claim @world.is_as_fresh_as(old @world)
+
+  verdicts = @check(files)
+  @world.play_turn(inbox.orders_by_player(files, @world.chart, @turn()))
+  verdicts
+}
+
+// Returns what has reached a player's home, or none if nobody has that name.
+export fn Game.report(self, player: Str) -> Report? {
+  report.report_for(@world, try @world.chart.find_player(player))
+}
+
+// Puts a mistake into English, as in "line 3: the turn being played is 5".
+export fn describe(mistake: Mistake) -> Text { "{mistake}" }
+
+// Whether two sets of files leave a game in the same state. It's only here to be proved.
+pub fn plays_alike(game: Game, a: [List<u8>], b: [List<u8>]) -> ProofOnly<Bool> {
+  // The order in which files arrive never changes the result, and nor do second copies.
+  claim if inbox.are_same_files(a, b) { result }
+
+  var first = copy game, second = copy game
+  _ = first.play(a)
+  _ = second.play(b)
+  proof if inbox.are_same_files(a, b) {
+    inbox.arrival_is_ignored(a, b, game.world.chart, game.turn())
+  }
+
+  proof_only(identical(first, second))
+}

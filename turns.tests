@@ -1,0 +1,52 @@
+import ./src/samples { coast }
+
+fn file(player: Str, turn: Int, rest: Str) -> List<u8> {
+  concat(["game Norte\nturn {turn}\nplayer {player}\n{rest}\nend\n"])
+}
+
+const buy_sugar = "call Matanzas\nbuy all sugar at 4"
+
+test "a turn is played from its files, and reported" {
+  var game = Game.new(coast)
+  expect game.play([file("Ana", 1, "voyage Paloma\n{buy_sugar}")]) == [:accepted(0)]
+  expect game.turn() == 2
+
+  told = game.report("Ana") else panic("Ana is a player")
+  expect told.news.any(news => news.fact is :boat(seen) and seen.cargo == [10, 0])
+  expect game.report("Eva") is none
+}
+
+test "last week's file is refused, and its player is missing" {
+  var game = Game.new(coast), without = Game.new(coast)
+  _ = game.play([])
+  expect game.play([file("Ana", 1, "voyage Paloma\n{buy_sugar}")]) is [:refused(mistake)]
+    and describe(mistake) == "line 2: the turn being played is 2"
+
+  for _ in 0..2 { _ = without.play([]) }
+  expect game == without
+}
+
+test "a file with a mistake near its end isn't half obeyed" {
+  var game = Game.new(coast), without = Game.new(coast)
+  _ = game.play([file("Ana", 1, "voyage Paloma\n{buy_sugar}\nvoyage Gaviota\ncall Moa")])
+  _ = without.play([])
+  expect game == without
+}
+
+test "every order of arrival gives the same game" {
+  files = [
+    file("Ana", 1, "voyage Paloma\ncall Baracoa"),
+    file("Ana", 1, "revision 2\nvoyage Paloma\n{buy_sugar}\nvoyage Gaviota\n{buy_sugar}"),
+    file("Beto", 1, "voyage Tiburón\n{buy_sugar}"),
+    file("Beto", 1, "voyage Tiburón\ncall Habana"),
+    file("Eva", 1, ""),
+  ]
+
+  var left = copy files[..], shuffled = List<List<u8>>()
+  while not left.is_empty() { shuffled.push(left.remove(each(0..left.size))) }
+
+  var game = Game.new(coast), expected = Game.new(coast)
+  _ = game.play(shuffled)
+  _ = expected.play([files[1]])
+  expect game == expected
+}
