@@ -5,6 +5,7 @@ import ./src/chart { Chart }
 import ./src/inbox { Verdict }
 import ./src/lines { Mistake }
 import ./src/report { Report }
+import ./src/saving { BadSave }
 import ./src/setup { read_setup }
 import ./src/world { World }
 
@@ -15,6 +16,12 @@ pub type Game { world: World }
 export fn Game.new(setup: [u8]) -> Game fails Mistake {
   Game { world: World.new(read_setup(setup)) }
 }
+
+// Returns the whole game, for the keeper's file. It has every secret, so it isn't for the players.
+export fn Game.save(self) -> List<u8> { saving.save(@world) }
+
+// Takes a game up again from what `save` returned.
+export fn Game.load(saved: [u8]) -> Game fails BadSave { Game { world: saving.load(saved) } }
 
 // The names of everything, and where the ports lie. All the players may see this.
 export fn Game.chart(self) -> Chart { @world.chart }

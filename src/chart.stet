@@ -29,3 +29,6 @@ pub fn Chart.find_player(self, name: Str) -> Int? {
 }
 
 pub fn Chart.home_league(self, player: Size) -> Size { @ports[@players[player].home].league }
+
+// No boat sails past the last port.
+pub fn Chart.last_league(self) -> Size { @ports.map(port => port.league).max() else 0 }

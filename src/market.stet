@@ -1,5 +1,6 @@
 // A port's prices, and how its cargo is shared among the boats at its berths.
 
+import bytes { Bytes }
 import ./news { Quote }
 
 // Bounds the numbers that files give, so that prices and purses stay far from overflow.
@@ -52,6 +53,8 @@ pub type Hold {
   pub readonly cargo: List<Size>,
 }
   claim @cargo.sum() <= @capacity
+
+pub Hold is Bytes
 
 pub fn Hold.new(capacity: Amount, coins: Amount, goods: Size) -> Hold {
   Hold { capacity, coins, cargo: List.filled(goods, 0) }

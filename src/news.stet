@@ -1,5 +1,7 @@
 // Dated news, and the logbook in which a boat or a home keeps the latest on each subject.
 
+import bytes { Bytes }
+
 // What a port has of one good, and its price for the next crate. `buy_at` is none if it has no
 // crate to sell, and `sell_at` is none if it has no room for another.
 pub data Quote { stock: Size, buy_at: Size?, sell_at: Size? }
@@ -27,6 +29,8 @@ pub fn News.subject(self) -> Subject {
 pub type Logbook { latest: Map<Subject, News> }
   claim every subject, news in @latest { news.subject() == subject }
 
+pub Logbook is Bytes
+
 pub fn Logbook.new() -> Logbook {
   claim every subject: Subject { result.about(subject) is none }
 
@@ -34,6 +38,8 @@ pub fn Logbook.new() -> Logbook {
 }
 
 pub fn Logbook.about(self, subject: Subject) -> read News? { @latest.get(subject) }
+
+pub fn Logbook.all(self, test: fn(News) -> Bool) -> Bool { @latest.all((_, news) => test(news)) }
 
 // The date of the latest news on a subject, or a day before the game began if there's none.
 pub spec fn Logbook.date_of(self, subject: Subject) -> Int {

@@ -1,5 +1,6 @@
 // The whole truth of a game, which no player sees, and the order of events in a day.
 
+import bytes { Bytes }
 import random
 import ./berths { Waiting }
 import ./chart { Chart }
@@ -27,6 +28,8 @@ pub data World {
   // For each player, the news that boats have brought to their home port.
   homes: List<Logbook>,
 }
+
+pub World is Bytes
 
 pub fn World.new(setup: Setup) -> World {
   chart = setup.chart

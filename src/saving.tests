@@ -1,0 +1,50 @@
+import ./inbox { orders_by_player }
+import ./news { BoatNews, MarketNews }
+import ./samples { coast }
+import ./setup { read_setup }
+
+// A game with a boat at sea, orders at home and news aboard.
+fn under_way() -> World {
+  var world = World.new(read_setup(coast))
+  routes = "voyage Paloma\ncall Baracoa\nbuy 3 coffee at 20\nstanding Paloma\ncall Matanzas"
+  file = concat(["game Norte\nturn 1\nplayer Ana\n{routes}\nend"])
+  world.play_turn(orders_by_player([file], world.chart, 1))
+  world
+}
+
+test "a saved game loads as it was" { expect load(save(under_way())) == under_way() }
+
+test "some other file isn't taken for a game" { expect load(each("", coast)) fails :not_a_game }
+
+test "a save that's cut short, or has any byte changed, is refused" {
+  saved = save(under_way())
+  for at in mark.size..saved.size {
+    expect load(saved[..at]) fails :damaged
+
+    var changed = copy saved
+    changed[at] ^= 1
+    expect load(changed) fails :damaged
+  }
+}
+
+test "a world that doesn't fit its chart is refused, even with a good checksum" {
+  var world = under_way()
+  afloat = BoatNews { boat: 2, league: 9, coins: 0, cargo: [0, 0] }
+  match each(0..12) {
+    0 => world.chart.players[0].home = 3
+    1 => world.chart.boats[0].owner = 2
+    2 => world.holds.truncate(2)
+    3 => world.homes.truncate(1)
+    4 => world.markets[1].truncate(1)
+    5 => world.courses[0].league = 10
+    6 => world.courses[0].calls[0].trades[0].good = 2
+    7 => world.instructions[0].standing[0].port = 3
+    8 => world.homes[0].note(News { day: 8, fact: :boat(afloat) })
+    9 => world.homes[0].note(News { day: 1, fact: :boat(BoatNews { ..afloat, boat: 3 }) })
+    10 => world.homes[0].note(News { day: 1, fact: :boat(BoatNews { ..afloat, league: 10 }) })
+    else =>
+      world.logbooks[1].note(News { day: 1, fact: :market(MarketNews { port: 2, quotes: [] }) })
+  }
+
+  expect load(save(world)) fails :damaged
+}
