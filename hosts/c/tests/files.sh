@@ -1,0 +1,49 @@
+#!/bin/sh
+# Tests how the caller keeps files. It runs in an empty folder, with CLUB and ROOT set.
+set -eu
+cp "$ROOT"/examples/norte/*.txt .
+
+# expect STATUS OUTPUT ARGUMENTS...
+expect() {
+  wanted="$1: $2"
+  shift 2
+  status=0
+  output=$("$CLUB" "$@" 2>&1) || status=$?
+  [ "$status: $output" = "$wanted" ] && return
+  printf 'club %s gave\n%s\nand not\n%s\n' "$*" "$status: $output" "$wanted"
+  exit 1
+}
+
+expect 0 "" new setup.txt 0.game
+expect 0 "ana-1.txt: accepted for Ana
+beto-1.txt: accepted for Beto
+Caridad is missing, so earlier orders stand
+Turn 1 is played." play 0.game 1.game ana-1.txt beto-1.txt
+
+# Another order of arrival, with a copy made on Windows, saves the very same bytes.
+awk '{ printf "%s\r\n", $0 }' ana-1.txt > copy.txt
+"$CLUB" play 0.game shuffled.game beto-1.txt copy.txt ana-1.txt > /dev/null
+cmp 1.game shuffled.game
+
+sed 's/buy 15/buy 16/' ana-1.txt > ana-other.txt
+sed '/^player/a\
+revision 2' beto-1.txt > beto-again.txt
+head -n 6 ana-1.txt > half.txt
+expect 1 "ana-1.txt: set aside, as Ana has other orders with this revision
+ana-other.txt: set aside, as Ana has other orders with this revision
+beto-1.txt: replaced by a higher revision
+beto-again.txt: accepted for Beto
+half.txt: refused, line 7: the file stops before its \`end\`
+Ana is missing, so earlier orders stand
+Caridad is missing, so earlier orders stand" \
+  check 0.game ana-1.txt ana-other.txt beto-1.txt beto-again.txt half.txt
+
+# No save is written over, and none is made from a bad file.
+expect 1 "club: 1.game: File exists" play 0.game 1.game
+cmp 1.game shuffled.game
+head -c 500 1.game > cut.game
+expect 1 "club: cut.game: this saved game is damaged" play cut.game 2.game
+expect 1 "club: setup.txt: this isn't a saved game" play setup.txt 2.game
+expect 1 "club: lost.txt: No such file or directory" play 1.game 2.game lost.txt
+expect 1 "ana-1.txt: refused, line 2: expected \`seed NUMBER\`" new ana-1.txt 2.game
+[ ! -e 2.game ]
