@@ -4,6 +4,7 @@
 import ./src/chart { Chart }
 import ./src/inbox { Verdict }
 import ./src/lines { Mistake }
+import ./src/market
 import ./src/report { Report }
 import ./src/saving { BadSave }
 import ./src/setup { read_setup }
@@ -11,6 +12,9 @@ import ./src/world { World }
 
 // A game in progress. What's in it can only be seen through a player's report.
 pub type Game { world: World }
+
+// The largest number that a file may give. A trade of `all` is one for this many crates.
+export const max_amount = market.max_amount
 
 // Starts a game from the contents of a setup file.
 export fn Game.new(setup: [u8]) -> Game fails Mistake {
@@ -45,9 +49,10 @@ export fn Game.play(edit self, files: [List<u8>]) -> List<Verdict> {
   verdicts
 }
 
-// Returns what has reached a player's home, or none if nobody has that name.
-export fn Game.report(self, player: Str) -> Report? {
-  report.report_for(@world, try @world.chart.find_player(player))
+// Returns what has reached a player's home, or none if the chart has no player with that number.
+export fn Game.report(self, player: Int) -> Report? {
+  if not 0 <= player < @world.chart.players.size { return none }
+  report.report_for(@world, player)
 }
 
 // Puts a mistake into English, as in "line 3: the turn being played is 5".

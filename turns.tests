@@ -11,9 +11,9 @@ test "a turn is played from its files, and reported" {
   expect game.play([file("Ana", 1, "voyage Paloma\n{buy_sugar}")]) == [:accepted(0)]
   expect game.turn() == 2
 
-  told = game.report("Ana") else panic("Ana is a player")
+  told = game.report(0) else panic("Ana is player 0")
   expect told.news.any(news => news.fact is :boat(seen) and seen.cargo == [10, 0])
-  expect game.report("Eva") is none
+  expect game.report(-1) is none and game.report(2) is none
 }
 
 test "last week's file is refused, and its player is missing" {

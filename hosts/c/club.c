@@ -3,15 +3,14 @@
 #include <stdio.h>
 #include <stdlib.h>
 #include <string.h>
+#include "draw.h"
 #include "turns.h"
-
-// The library's text has no zero byte after it, so it's printed with "%.*s".
-#define TEXT(text) (int)(text).size, (text).data
 
 static const char usage[] =
   "usage: club new SETUP GAME               start a game\n"
   "       club check GAME ORDERS...         say which order files would count\n"
-  "       club play GAME NEXT ORDERS...     play a turn, and save the result as NEXT\n";
+  "       club play GAME NEXT ORDERS...     play a turn, and save the result as NEXT\n"
+  "       club report GAME PLAYER           draw what has reached a player's home\n";
 
 static _Noreturn void give_up(const char *subject, const char *reason) {
   fprintf(stderr, "club: %s: %s\n", subject, reason);
@@ -140,11 +139,35 @@ static int take_orders(const char *game_path, const char *next_path, char **path
   return next_path || is_clean ? 0 : 1;
 }
 
+// Returns the player's number, or -1.
+static int64_t find_player(const turns_Game *game, const char *name) {
+  turns_Chart chart = turns_Game_chart(game);
+  int64_t found = -1;
+  for (size_t i = 0; i < chart.players.size; i++) {
+    turns_Text listed = chart.players.data[i].name;
+    if (listed.size == strlen(name) && !memcmp(listed.data, name, listed.size)) found = i;
+  }
+  turns_drop_Chart(&chart);
+  return found;
+}
+
+static int show_report(const char *game_path, const char *name) {
+  turns_Game game = load_game(game_path);
+  turns_ReportOrNone report = turns_Game_report(&game, find_player(&game, name));
+  turns_drop_Game(&game);
+  if (!report.is_some) give_up(name, "no player has this name");
+
+  draw_report(&report.value);
+  turns_drop_Report(&report.value);
+  return 0;
+}
+
 static int run(int argc, char **argv) {
   const char *command = argc > 1 ? argv[1] : "";
   if (!strcmp(command, "new") && argc == 4) return start_game(argv[2], argv[3]);
   if (!strcmp(command, "check") && argc >= 3) return take_orders(argv[2], NULL, argv + 3, argc - 3);
   if (!strcmp(command, "play") && argc >= 4) return take_orders(argv[2], argv[3], argv + 4, argc - 4);
+  if (!strcmp(command, "report") && argc == 4) return show_report(argv[2], argv[3]);
 
   fputs(usage, stderr);
   return 2;

@@ -47,3 +47,5 @@ expect 1 "club: setup.txt: this isn't a saved game" play setup.txt 2.game
 expect 1 "club: lost.txt: No such file or directory" play 1.game 2.game lost.txt
 expect 1 "ana-1.txt: refused, line 2: expected \`seed NUMBER\`" new ana-1.txt 2.game
 [ ! -e 2.game ]
+
+expect 1 "club: Eva: no player has this name" report 1.game Eva

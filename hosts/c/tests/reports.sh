@@ -1,0 +1,32 @@
+#!/bin/sh
+# Tests what the caller draws. It runs in an empty folder, with CLUB and ROOT set.
+set -eu
+cp "$ROOT"/examples/norte/*.txt .
+
+"$CLUB" new setup.txt 0.game
+"$CLUB" play 0.game 1.game ana-1.txt beto-1.txt > /dev/null
+"$CLUB" report 1.game Ana > ana.txt
+diff report-ana-1.txt ana.txt
+
+# No boat has been to Baracoa, so Caridad's report is the same whether or not the others sailed.
+"$CLUB" play 0.game idle.game > /dev/null
+"$CLUB" report 1.game Caridad > busy.txt
+"$CLUB" report idle.game Caridad > idle.txt
+diff idle.txt busy.txt
+
+# The orders in a report can be handed in as they are.
+{
+  printf 'game Norte\nturn 2\nplayer Ana\n'
+  sed '1,/^ORDERS/d' ana.txt
+  echo end
+} > again.txt
+"$CLUB" check 1.game again.txt > /dev/null
+"$CLUB" play 1.game 2.game again.txt > /dev/null
+"$CLUB" play 1.game missed.game > /dev/null
+cmp 2.game missed.game
+
+# A long stretch of empty coast takes one row of the map.
+sed 's/league 11/league 1000000/' setup.txt > far.txt
+"$CLUB" new far.txt far.game
+"$CLUB" report far.game Ana > far-report.txt
+[ "$(grep -c '~' far-report.txt)" = 11 ]
