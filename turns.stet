@@ -18,6 +18,8 @@ export const max_amount = market.max_amount
 
 // Starts a game from the contents of a setup file.
 export fn Game.new(setup: [u8]) -> Game fails Mistake {
+  claim if succeeds { result.world.no_news_outran_the_boats() }
+
   Game { world: World.new(read_setup(setup)) }
 }
 
@@ -43,6 +45,9 @@ export fn Game.check(self, files: [List<u8>]) -> List<Verdict> {
 export fn Game.play(edit self, files: [List<u8>]) -> List<Verdict> {
   // Older news never replaces newer.
   claim @world.is_as_fresh_as(old @world)
+
+  // Nobody knows anything sooner than a boat could have brought it.
+  claim if (old @world).no_news_outran_the_boats() { @world.no_news_outran_the_boats() }
 
   verdicts = @check(files)
   @world.play_turn(inbox.orders_by_player(files, @world.chart, @turn()))

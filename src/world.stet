@@ -32,6 +32,8 @@ pub data World {
 pub World is Bytes
 
 pub fn World.new(setup: Setup) -> World {
+  claim result.no_news_outran_the_boats()
+
   chart = setup.chart
   var world = World {
     chart,
@@ -59,6 +61,7 @@ pub fn turn_after(day: Size) -> Size { day / days_in_turn + 1 }
 // `orders` has each player's, or none for one who's missing.
 pub fn World.play_turn(edit self, orders: [Orders?]) {
   claim @is_as_fresh_as(old self)
+  claim if (old self).no_news_outran_the_boats() { @no_news_outran_the_boats() }
 
   sailing.leave_at_home(edit @instructions, orders, @chart)
   for _ in 0..days_in_turn { @play_day() }
@@ -73,8 +76,34 @@ spec fn are_as_fresh(later: [Logbook], earlier: [Logbook]) -> Bool {
   later.size == earlier.size and every i in 0..later.size { later[i].is_as_fresh_as(earlier[i]) }
 }
 
+// Nobody knows anything sooner than a boat could have brought it from where it happened.
+pub spec fn World.no_news_outran_the_boats(self) -> Bool {
+  @logbooks.size == @courses.size
+    and (every boat in 0..@logbooks.size {
+      is_in_reach(@logbooks[boat], @courses[boat].league, @day, @chart)
+    })
+    and every player in 0..@homes.size {
+      is_in_reach(@homes[player], @chart.home_league(player), @day, @chart)
+    }
+}
+
+spec fn is_in_reach(logbook: Logbook, league: Int, day: Int, chart: Chart) -> Bool {
+  every subject: Subject {
+    if logbook.about(subject) is some(news) { could_arrive(news, league, day, chart) }
+  }
+}
+
+spec fn could_arrive(news: News, league: Int, day: Int, chart: Chart) -> Bool {
+  match news.fact {
+    :boat(seen) => (league - seen.league).abs() <= day - news.day
+    :market(seen) =>
+      chart.ports.get(seen.port) is some(port) and (league - port.league).abs() <= day - news.day
+  }
+}
+
 fn World.play_day(edit self) {
   claim @is_as_fresh_as(old self)
+  claim if (old self).no_news_outran_the_boats() { @no_news_outran_the_boats() }
 
   // A home learns only what's in the logbook of a boat that lies in its port that night.
   claim @homes_heard_only_boats(old @homes)
@@ -98,6 +127,11 @@ spec fn World.homes_heard_only_boats(self, earlier: [Logbook]) -> Bool {
 fn World.leagues(self) -> List<Size> { @courses.map(course => course.league) }
 
 fn World.sail_and_trade(edit self) {
+  claim @courses.size == old @courses.size
+  claim every boat in 0..@courses.size {
+    (@courses[boat].league - (old @courses)[boat].league).abs() <= 1
+  }
+
   // How much is drawn never depends on what the players do, so luck carries no news.
   var luck = random.stream(@seed, @day)
   var lots: List<Size> = List.filled_by(@courses.size, boat => boat)
@@ -153,6 +187,8 @@ fn World.meet_at_sea(edit self, at_dawn: [Size]) {
 // Each boat writes up its logbook. Those that lie together then share their news, with each other
 // and with the players whose home port it is.
 fn World.spend_night(edit self) {
+  claim if (old self).no_news_outran_the_boats() { @no_news_outran_the_boats() }
+
   for boat in 0..@courses.size {
     for news in @seen_from(boat) { @logbooks[boat].note(news) }
   }
@@ -167,6 +203,11 @@ fn World.spend_night(edit self) {
 // What a boat sees for itself. Everything is seen at one moment of the day, so two pieces of news
 // with the same subject and date never disagree.
 fn World.seen_from(self, boat: Size) -> List<News> {
+  // It's dated today, and is about the place where the boat lies.
+  claim every news in result {
+    news.day == @day and could_arrive(news, @courses[boat].league, @day, @chart)
+  }
+
   league = @courses[boat].league
   hold = @holds[boat]
   itself = BoatNews { boat, league, coins: hold.coins, cargo: hold.cargo }
