@@ -48,8 +48,9 @@ fn write_report(
 }
 
 fn own_orders(world: World, player: Size) -> List<BoatOrders> {
-  // A rival's orders are never shown.
+  // Only what's at home is shown, and never a rival's orders.
   claim every shown in result { world.chart.boats[shown.boat].owner == player }
+  claim every shown in result { world.instructions.get(shown.boat) == shown.waiting }
 
   var orders = List<BoatOrders>()
   for boat, listed in world.chart.boats {
