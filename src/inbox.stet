@@ -83,8 +83,6 @@ pub proof fn arrival_is_ignored(a: [List<u8>], b: [List<u8>], chart: Chart, turn
     if orders_by_player(b, chart, turn) returns from_b { from_a == from_b }
   }
 
-  nothing_is_missed(a, b, chart, turn)
-  nothing_is_missed(b, a, chart, turn)
   if readable(a, chart, turn) returns in_a {
     if readable(b, chart, turn) returns in_b {
       prove every player in 0..chart.players.size {
@@ -96,20 +94,8 @@ pub proof fn arrival_is_ignored(a: [List<u8>], b: [List<u8>], chart: Chart, turn
   }
 }
 
-proof fn nothing_is_missed(a: [List<u8>], b: [List<u8>], chart: Chart, turn: Size) {
-  require every file in a { b.has(file) }
-  claim if readable(a, chart, turn) returns in_a {
-    if readable(b, chart, turn) returns in_b {
-      every orders in in_a { in_b.has(orders) }
-    }
-  }
-}
-
 proof fn choice_ignores_order(a: List<Orders>, b: List<Orders>, player: Size) {
   require every orders in a { b.has(orders) }
   require every orders in b { a.has(orders) }
   claim choose(a, player) == choose(b, player)
-
-  if choose(a, player) is some(orders) { prove is_last_word(orders, b) }
-  if choose(b, player) is some(orders) { prove is_last_word(orders, a) }
 }
