@@ -14,7 +14,18 @@ SPEC.md leaves these open. Each says what the library does today.
 1. The order in which our files arrive never changes the result, and nor does a second copy of one.
 2. My report never tells me a fact that no boat has carried to my home port, even about my own boats.
 3. Older news never replaces newer, aboard or at home.
-4. If I miss a turn, my boats follow their standing orders. Nobody else's file can change my orders.
+4. If I miss a turn, my boats follow their standing orders. No other player's orders can move my boats.
 5. A port never berths more boats than it has berths, and no boat that has waited less gets in ahead of mine.
 6. Trading never makes or loses a crate, overfills my hold, spends coins that I lack, or breaks my price limit.
 7. A damaged file is refused whole, and never half obeyed.
+
+## Other rules
+- Names match exactly, with their capitals and accents. No two boats share a name, even in different fleets, and no two ports share a league.
+- A refused file takes nothing from a good one. If a correction has a mistake in it, the earlier revision still counts.
+- A revision replaces the whole of the earlier file for that turn, and not just the boats that it names.
+- A boat that only passes its home port between two calls doesn't pick up new orders.
+- A call needs a berth and a day even if it has no trades, and even at the boat's home port. A boat that's passing or idle needs no berth.
+- A call can name each good once. A trade in a good that the port doesn't deal in is accepted and does nothing, since refusing it would give away news.
+- Ports never run out of coins, and buy and sell a given crate at the same price.
+- Rivals' cargo and coins are news like any other. Their orders never are.
+- A home only listens. It passes no news to boats, or to another player with the same home port.
