@@ -2,25 +2,42 @@
 // in README.md. The model forgets nothing: everyone keeps every fact that has ever reached them.
 
 import random
+import /src/inbox { Verdict }
+import /src/market { Trade }
 import /src/news { BoatNews, Fact, MarketNews, News, Quote }
+import /src/orders { Call }
+import /src/report { BoatOrders, Report }
+import /src/sailing { Instructions }
 import /turns { Game }
 
-const goods = 2
-const port_count = 3
-const player_count = 3
-const boat_count = 6
+// What `all` stands for.
+const all_crates = 1_000_000
 
-data Stall { stock: Int, room: Int, low: Int, high: Int }
+// With no room, the port doesn't deal in the good.
+data Stall {
+  stock: Int = 0,
+  room: Int = 0,
+  low: Int = 0,
+  high: Int = 0,
+  least: Int = 0,
+  most: Int = 0,
+}
+
 data Port { league: Int, berths: Int, stalls: List<Stall> }
 data Deal { is_buying: Bool, good: Int, crates: Int, limit: Int }
 data Stop { port: Int, deals: List<Deal> }
+data Route { is_voyage: Bool, boat: Int, stops: List<Stop> }
+
+// An order file. `is_sound` is false if its text has a mistake.
+data File { player: Int, revision: Int, routes: List<Route>, is_sound: Bool, text: Text }
 
 data Boat {
+  owner: Int,
   league: Int,
   home: Int,
   capacity: Int,
   coins: Int,
-  cargo: List<Int> = [0, 0],
+  cargo: List<Int>,
   stops: List<Stop> = [],
   voyage: List<Stop> = [],
   standing: List<Stop> = [],
@@ -32,6 +49,7 @@ data Home { league: Int, knows: Set<News> = Set() }
 
 data Model {
   seed: Int,
+  goods: Int,
   day: Int = 0,
   ports: List<Port> = [],
   boats: List<Boat> = [],
@@ -40,9 +58,34 @@ data Model {
 
 fn Stall.price(self, crate: Int) -> Int { @high - (@high - @low) * (crate - 1) / max(@room - 1, 1) }
 
+// What becomes of a file, or none if it's refused.
+fn verdict_on(file: File, files: [File]) -> Verdict? {
+  if not file.is_sound { return none }
+
+  theirs = files.filter(other => other.is_sound and other.player == file.player)
+  if theirs.any(other => other.revision > file.revision) { return :replaced(file.player) }
+  if theirs.any(other => other.revision == file.revision and other.routes != file.routes) {
+    return :conflicting(file.player)
+  }
+
+  :accepted(file.player)
+}
+
+fn Model.play_turn(edit self, files: [File]) {
+  for file in files {
+    if verdict_on(file, files) is not some(:accepted(_)) { continue }
+    for route in file.routes {
+      edit boat = @boats[route.boat]
+      if route.is_voyage { boat.voyage = route.stops } else { boat.standing = route.stops }
+    }
+  }
+
+  for _ in 0..7 { @play_day() }
+}
+
 fn Model.play_day(edit self) {
   @day += 1
-  var luck = random.stream(@seed, @day), lots = List.filled_by(boat_count, boat => boat)
+  var luck = random.stream(@seed, @day), lots = List.filled_by(@boats.size, boat => boat)
   luck.shuffle(edit lots)
 
   at_dawn = @boats.map(boat => boat.league)
@@ -63,13 +106,13 @@ fn Model.play_day(edit self) {
     }
   }
 
-  for port in 0..port_count {
+  for port in 0..@ports.size {
     @work(port, calling.filter(boat => @boats[boat].league == @ports[port].league), lots)
   }
 
   for edit port in @ports {
     for edit stall in port.stalls {
-      stall.stock = min(max(stall.stock + luck.between(-2, 2), 0), stall.room)
+      stall.stock = min(max(stall.stock + luck.between(stall.least, stall.most), 0), stall.room)
     }
   }
 
@@ -88,13 +131,14 @@ fn Model.play_day(edit self) {
 fn Model.work(edit self, port: Int, take queue: List<Int>, lots: [Int]) {
   var berthed = List<Int>()
   while berthed.size < @ports[port].berths
-      and queue.find_max_by(boat => @boats[boat].waited * boat_count - lots[boat]) is some(next) {
+      and queue.find_max_by(boat => @boats[boat].waited * lots.size - lots[boat]) is some(next) {
     berthed.push(queue.remove(next))
   }
 
-  // No boat's deals come to more than 2 goods of 9 crates.
-  for _ in 0..18 {
+  loop {
+    before = berthed.map(boat => copy @boats[boat].stops)
     for boat in berthed { @boats[boat].deal_a_crate(edit @ports[port].stalls) }
+    if berthed.map(boat => copy @boats[boat].stops) == before { break }
   }
 
   for boat in queue { @boats[boat].waited += 1 }
@@ -125,7 +169,7 @@ fn Boat.deal_a_crate(edit self, edit stalls: [Stall]) {
 fn Model.spend_night(edit self) {
   var sights = List<(Int, Fact)>()
   for number, boat in @boats {
-    cargo: List<Size> = [boat.cargo[0], boat.cargo[1]]
+    cargo: List<Size> = boat.cargo.map(crates => Size(crates))
     seen = BoatNews { boat: number, league: boat.league, coins: boat.coins, cargo }
     sights.push((boat.league, :boat(seen)))
   }
@@ -156,15 +200,15 @@ fn Model.spend_night(edit self) {
   }
 }
 
-fn Home.latest(self) -> List<News> {
-  facts = @knows.keys()
+fn Model.news_for(self, player: Int) -> List<News> {
+  facts = @homes[player].knows.keys()
   var latest = List<News>()
-  for port in 0..port_count {
+  for port in 0..@ports.size {
     about = facts.filter(news => news.fact is :market(seen) and seen.port == port)
     if about.max_by(news => news.day) is some(news) { latest.push(news) }
   }
 
-  for boat in 0..boat_count {
+  for boat in 0..@boats.size {
     about = facts.filter(news => news.fact is :boat(seen) and seen.boat == boat)
     if about.max_by(news => news.day) is some(news) { latest.push(news) }
   }
@@ -172,39 +216,65 @@ fn Home.latest(self) -> List<News> {
   latest
 }
 
-// Makes up a short, crowded coast, and returns it with its setup file. Player p has boats 2p and
-// 2p + 1.
-fn random_start(edit rng: random.Rng) -> (Model, Text) {
-  var model = Model { seed: rng.below(1000) }, league = 0
-  var file: Text = "game G\nseed {model.seed}\ngoods g0 g1\n"
-  for number in 0..port_count {
-    league += rng.between(1, 3)
-    var port = Port { league, berths: rng.between(1, 2), stalls: [] }
-    file += "port P{number} league {league} berths {port.berths}\n"
-    for good in 0..goods {
-      room = rng.between(1, 12)
-      stall = Stall {
-        stock: rng.between(0, room),
-        room,
-        low: rng.below(4),
-        high: rng.between(3, 9),
-      }
+fn Model.orders_for(self, player: Int) -> List<BoatOrders> {
+  var shown = List<BoatOrders>()
+  for number, boat in @boats {
+    waiting = Instructions { voyage: as_calls(boat.voyage), standing: as_calls(boat.standing) }
+    if boat.owner == player { shown.push(BoatOrders { boat: number, waiting }) }
+  }
 
-      file += "stall g{good} stock {stall.stock} room {room} "
-      file += "price {stall.low} {stall.high} change -2 2\n"
-      port.stalls.push(stall)
+  shown
+}
+
+fn as_calls(stops: [Stop]) -> List<Call> {
+  stops.map(stop => Call {
+    port: stop.port,
+    trades: stop.deals.map(deal => Trade {
+      side: if deal.is_buying { :buy } else { :sell },
+      good: deal.good,
+      crates: deal.crates,
+      limit: deal.limit,
+    }),
+  })
+}
+
+// Makes up a short, crowded coast, and returns it with its setup file.
+fn random_start(edit rng: random.Rng) -> (Model, Text) {
+  var model = Model { seed: rng.below(1000), goods: rng.between(1, 3) }
+  names = List.filled_by(model.goods, good => "g{good}").join(" ")
+  var file: Text = "game G\nseed {model.seed}\ngoods {names}\n"
+
+  // The ports are listed in any order, and so are their stalls.
+  for number, league in rng.sample(List.filled_by(8, league => league), rng.between(2, 4)) {
+    var port = Port {
+      league,
+      berths: rng.between(1, 2),
+      stalls: List.filled(model.goods, Stall {}),
+    }
+
+    file += "port P{number} league {league} berths {port.berths}\n"
+    for good in some_goods(edit rng, model) {
+      port.stalls[good] = random_stall(edit rng, edit file, good)
     }
 
     model.ports.push(port)
   }
 
-  for player in 0..player_count {
-    port = rng.below(port_count)
+  for player in 0..rng.between(2, 4) {
+    port = rng.below(model.ports.size)
     home = model.ports[port].league
     model.homes.push(Home { league: home })
     file += "player J{player} home P{port}\n"
-    for _ in 0..2 {
-      boat = Boat { league: home, home, capacity: rng.below(9), coins: rng.below(60) }
+    for _ in 0..if rng.chance(0.1) { 0 } else { rng.between(1, 3) } {
+      boat = Boat {
+        owner: player,
+        league: home,
+        home,
+        capacity: rng.below(13),
+        coins: rng.below(60),
+        cargo: List.filled(model.goods, 0),
+      }
+
       file += "boat B{model.boats.size} hold {boat.capacity} coins {boat.coins}\n"
       model.boats.push(boat)
     }
@@ -214,16 +284,48 @@ fn random_start(edit rng: random.Rng) -> (Model, Text) {
   (model, file + "end")
 }
 
-// Makes up a route, and adds its lines to an order file.
-fn random_route(edit rng: random.Rng, edit file: Text) -> List<Stop> {
+// Most of the goods, in any order.
+fn some_goods(edit rng: random.Rng, model: Model) -> List<Int> {
+  var goods = List<Int>()
+  for good in 0..model.goods {
+    if rng.chance(0.75) { goods.push(good) }
+  }
+
+  rng.shuffle(edit goods)
+  goods
+}
+
+// Makes up a stall, and adds its line to a setup file. Some towns only make a good, some only use
+// it, and some change by the same amount every day.
+fn random_stall(edit rng: random.Rng, edit file: Text, good: Int) -> Stall {
+  room = rng.between(1, 12)
+  least = rng.between(-5, 2)
+  stall = Stall {
+    stock: rng.between(0, room),
+    room,
+    low: rng.below(4),
+    high: rng.between(3, 9),
+    least,
+    most: least + rng.below(7),
+  }
+
+  file += "stall g{good} stock {stall.stock} room {room} "
+  file += "price {stall.low} {stall.high} change {least} {stall.most}\n"
+  stall
+}
+
+// Makes up a route, and adds its calls to an order file.
+fn random_stops(edit rng: random.Rng, edit file: Text, model: Model) -> List<Stop> {
   var stops = List<Stop>()
   for _ in 0..rng.below(4) {
-    var stop = Stop { port: rng.below(port_count), deals: [] }
+    var stop = Stop { port: rng.below(model.ports.size), deals: [] }
     file += "call P{stop.port}\n"
-    for good in rng.sample([0, 1], rng.below(3)) {
-      deal = Deal { is_buying: rng.chance(0.5), good, crates: rng.below(10), limit: rng.below(10) }
+    for good in some_goods(edit rng, model) {
+      crates = if rng.chance(0.3) { all_crates } else { rng.below(10) }
+      deal = Deal { is_buying: rng.chance(0.5), good, crates, limit: rng.below(10) }
       verb = if deal.is_buying { "buy" } else { "sell" }
-      file += "{verb} {deal.crates} g{good} at {deal.limit}\n"
+      number: Text = if crates == all_crates { "all" } else { "{crates}" }
+      file += "{verb} {number} g{good} at {deal.limit}\n"
       stop.deals.push(deal)
     }
 
@@ -233,44 +335,82 @@ fn random_route(edit rng: random.Rng, edit file: Text) -> List<Stop> {
   stops
 }
 
-// Makes up a turn's files, in any order and with some players missing, and tells the model.
-fn random_files(edit rng: random.Rng, edit model: Model, turn: Int) -> List<List<u8>> {
-  var files = List<List<u8>>()
-  for player in 0..player_count {
-    if rng.chance(0.3) { continue }
+fn random_file(edit rng: random.Rng, model: Model, turn: Int, player: Int) -> File {
+  revision = rng.between(1, 3)
+  var text: Text = "game G\nturn {turn}\nplayer J{player}\n", routes = List<Route>()
+  if revision > 1 or rng.chance(0.5) { text += "revision {revision}\n" }
 
-    var file: Text = "game G\nturn {turn}\nplayer J{player}\n"
-    for boat in [2 * player, 2 * player + 1] {
-      if rng.chance(0.5) {
-        file += "voyage B{boat}\n"
-        model.boats[boat].voyage = random_route(edit rng, edit file)
-      }
-
-      if rng.chance(0.5) {
-        file += "standing B{boat}\n"
-        model.boats[boat].standing = random_route(edit rng, edit file)
-      }
+  for number, boat in model.boats {
+    for kind in rng.sample(["voyage", "standing"], if boat.owner == player { 2 } else { 0 }) {
+      if rng.chance(0.4) { continue }
+      text += "{kind} B{number}\n"
+      stops = random_stops(edit rng, edit text, model)
+      routes.push(Route { is_voyage: kind == "voyage", boat: number, stops })
     }
+  }
 
-    files.push(concat([file, "end"]))
+  text += "end"
+  is_sound = rng.chance(0.8)
+  if not is_sound { text = spoiled(edit rng, text, model, player) }
+  File { player, revision, routes, is_sound, text }
+}
+
+// Cuts a file short, or gives it a mistake at its start or at its end.
+fn spoiled(edit rng: random.Rng, text: Str, model: Model, player: Int) -> Text {
+  // If there's no rival's boat, this names one that doesn't exist.
+  rival = model.boats.find_where(boat => boat.owner != player) else model.boats.size
+  match rng.below(5) {
+    0 => copy text[..rng.below(text.size)]
+    1 => text.replace("turn ", "turn 1")
+    2 => text.replace("game G", "game H")
+    3 => text.replace("\nend", "\ncall Nowhere\nend")
+    else => text.replace("\nend", "\nvoyage B{rival}\ncall P0\nend")
+  }
+}
+
+// Makes up a turn's files, in any order. A player may have none or several, and some come twice.
+fn random_files(edit rng: random.Rng, model: Model, turn: Int) -> List<File> {
+  var files = List<File>()
+  for player in 0..model.homes.size {
+    for _ in 0..rng.below(4) {
+      file = random_file(edit rng, model, turn, player)
+      files.push(file)
+      if rng.chance(0.2) { files.push(File { ..file, text: "# A copy\n{file.text}" }) }
+    }
   }
 
   rng.shuffle(edit files)
   files
 }
 
-test "every report agrees with the model's, through saving and loading" (seed: u32) {
+test "every verdict and report agrees with the model's, through saving and loading" (seed: u32) {
   set_time_limit(120s)
 
   var rng = random.new(seed)
   var (model, setup) = random_start(edit rng)
   var game = Game.new(setup)
-  for turn in 1..=5 {
-    expect game.play(random_files(edit rng, edit model, turn))
-      .all(verdict => verdict is :accepted(_))
-    for _ in 0..7 { model.play_day() }
+  chart = game.chart()
+  for turn in 1..=6 {
+    for player in 0..model.homes.size {
+      expect game.report(player) == Report {
+        chart,
+        player,
+        day: model.day,
+        next_turn: turn,
+        news: model.news_for(player),
+        orders: model.orders_for(player),
+      }
+    }
 
+    if turn == 6 { break }
+    files = random_files(edit rng, model, turn)
+    contents = files.map(file => copy file.text.bytes)
+    foretold = game.check(contents)
+    expect game.play(contents) == foretold
+    expect foretold.map(verdict => if verdict is :refused(_) { none } else { some(verdict) })
+      == files.map(file => verdict_on(file, files))
+
+    model.play_turn(files)
     game = Game.load(game.save())
-    for player, home in model.homes { expect game.report(player)?.news == home.latest() }
   }
 }
