@@ -17,7 +17,7 @@ SPEC.md leaves these open. Each says what the library does today.
 4. If I miss a turn, my boats follow their standing orders. No other player's orders can move my boats.
 5. A port never berths more boats than it has berths, and no boat that has waited less gets in ahead of mine.
 6. Trading never makes or loses a crate, overfills my hold, spends coins that I lack, or breaks my price limit.
-7. A damaged file is refused whole, and never half obeyed.
+7. A file that's cut short before its `end`, or has a line that can't be read as an order of mine, is refused whole, and none of it is obeyed. Damage that leaves good orders isn't caught: the file is obeyed as it reads.
 
 ## Other rules
 - Names match exactly, with their capitals and accents. No two boats share a name, even in different fleets, and no two ports share a league.

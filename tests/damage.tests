@@ -1,0 +1,48 @@
+// Shows what damage to an order file is caught, and what isn't. README.md gives these figures. A
+// file has no checksum, since players type it.
+
+import /src/orders { read_orders }
+import /turns { Game }
+
+const norte: [u8] = embed "../examples/norte/setup.txt"
+const ana_1: [u8] = embed "../examples/norte/ana-1.txt"
+
+fn after_turn(file: [u8]) -> Game {
+  var game = Game.new(norte)
+  _ = game.play([copy file])
+  game
+}
+
+test "a one-bit change is obeyed if it changes a number, or runs a comment into the next line" {
+  chart = Game.new(norte).chart()
+  meant = read_orders(ana_1, chart, 1)
+  as_meant = after_turn(ana_1)
+
+  var in_numbers = 0, after_comments = 0, changed_games = 0
+  for at, byte in ana_1 {
+    for bit in 0..8 {
+      var damaged = copy ana_1
+      damaged[at] ^= u8(1) << bit
+      obeyed = read_orders(damaged, chart, 1) catch _ { continue }
+      if obeyed == meant { continue }
+
+      if byte.is_digit() {
+        in_numbers += 1
+      } else {
+        expect ana_1[..=at].ends_with("until I say otherwise.\n")
+        after_comments += 1
+      }
+
+      if after_turn(damaged) != as_meant { changed_games += 1 }
+    }
+  }
+
+  expect ana_1.size * 8 == 2536
+  expect in_numbers == 31 and after_comments == 8 and changed_games == 27
+}
+
+test "a file that has lost a whole line may be obeyed without it" {
+  var game = Game.new(norte)
+  expect game.play([ana_1.replace("    sell all sugar at 10\n", "")]) == [:accepted(0)]
+  expect game.report(0)?.orders.get(1)?.waiting.standing.map(call => call.trades.size) == [1, 0]
+}
