@@ -38,6 +38,20 @@ pub fn Stall.quote(self) -> Quote {
   }
 }
 
+// The range of a town's daily change in one good.
+pub data Swing { least: Change, most: Change } where least <= most
+
+pub fn Stall.swing(self) -> Swing { Swing { least: @least_change, most: @most_change } }
+
+// Whether nothing but the stock differs.
+pub spec fn Stall.has_terms_of(self, other: Stall) -> Bool {
+  @room == other.room
+    and @cheapest == other.cheapest
+    and @dearest == other.dearest
+    and @least_change == other.least_change
+    and @most_change == other.most_change
+}
+
 // The town makes or uses some crates. It can't use what it lacks, or store more than fits.
 pub fn Stall.restock(edit self, change: Int) { @stock = (@stock + change).clamp(0, @room) }
 
@@ -89,6 +103,7 @@ fn Hold.deal(edit self, edit stall: Stall, trade: Trade) -> Bool {
   }
 
   claim if not result { self == old self }
+  claim stall.has_terms_of(old stall)
   claim stall.stock + @crates_of(trade.good) == old stall.stock + had
   claim every good: Int {
     good == trade.good or @crates_of(good) == (old self).crates_of(good)
@@ -126,6 +141,8 @@ pub fn trade(edit stalls: [Stall], edit holds: [Hold], take traders: List<Trader
       == (old stalls)[good].stock + crates_aboard(old holds, good)
   }
 
+  claim every good in 0..stalls.size { stalls[good].has_terms_of((old stalls)[good]) }
+
   var is_busy = true
   while is_busy {
     is_busy = false
@@ -145,6 +162,8 @@ fn deal_next(edit stalls: [Stall], edit hold: Hold, edit trades: [Trade]) -> Boo
     stalls[good].stock + hold.crates_of(good)
       == (old stalls)[good].stock + (old hold).crates_of(good)
   }
+
+  claim every good in 0..stalls.size { stalls[good].has_terms_of((old stalls)[good]) }
 
   for edit wanted in trades {
     if wanted.crates > 0 and hold.deal(edit stalls[wanted.good], wanted) {

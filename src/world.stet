@@ -1,10 +1,10 @@
 // The whole truth of a game, which no player sees, and the order of events in a day.
 
 import bytes { Bytes }
-import random
 import ./berths { Waiting }
 import ./chart { Chart }
-import ./market { Hold, Stall, Trader }
+import ./luck { Luck }
+import ./market { Hold, Stall, Swing, Trader }
 import ./meetings { spread, was_told }
 import ./news { BoatNews, Logbook, MarketNews, News, Subject }
 import ./orders { Orders }
@@ -132,18 +132,37 @@ fn World.sail_and_trade(edit self) {
     (@courses[boat].league - (old @courses)[boat].league).abs() <= 1
   }
 
-  // How much is drawn never depends on what the players do, so luck carries no news.
-  var luck = random.stream(@seed, @day)
-  var lots: List<Size> = List.filled_by(@courses.size, boat => boat)
-  luck.shuffle(edit lots)
-
-  queues = @sail_or_queue(lots)
+  drawn = @luck()
+  queues = @sail_or_queue(drawn.lots)
   for port, queue in queues { @work_port(port, queue) }
 
-  for edit stalls in @markets {
-    for edit stall in stalls {
-      stall.restock(luck.between(stall.least_change, stall.most_change))
+  for port, edit stalls in @markets {
+    for good, edit stall in stalls { stall.restock(drawn.changes[port][good]) }
+  }
+}
+
+fn World.luck(self) -> Luck { luck.draw(@seed, @day, @courses.size, @swings()) }
+
+fn World.swings(self) -> List<List<Swing>> {
+  @markets.map(stalls => stalls.map(stall => stall.swing()))
+}
+
+// Whether two worlds have the same setup, as far as luck goes. Their boats and stocks may differ.
+pub spec fn World.has_odds_of(self, other: World) -> Bool {
+  @seed == other.seed
+    and @courses.size == other.courses.size
+    and @markets.size == other.markets.size
+    and every port, stalls in @markets {
+      stalls.size == other.markets[port].size
+        and every good, stall in stalls { stall.has_terms_of(other.markets[port][good]) }
     }
+}
+
+// Luck carries no news: a day's draws are the same whatever the players have done.
+pub proof fn luck_ignores_play(a: World, b: World) {
+  require a.has_odds_of(b), a.day == b.day
+  claim if a.luck() returns for_a {
+    if b.luck() returns for_b { for_a == for_b }
   }
 }
 

@@ -87,6 +87,22 @@ test "a town's stock changes each day by any amount in its range" {
   expect changes == Set.of([1, 2, 3])
 }
 
+// Habana's town makes sugar, so its warehouse stays full unless Paloma buys some.
+test "a trade at one port changes no other port's stock" (seed: u16) {
+  setup = coast
+    .replace("seed 7", "seed {seed}")
+    .replace("stock 0 room 100 price 9 9 change 0 0", "stock 100 room 100 price 9 9 change 0 1")
+    .replace("price 5 20 change 0 0", "price 5 20 change -3 3")
+
+  var busy = start(setup), idle = start(setup)
+  busy.tell_ana("voyage Paloma\ncall Habana\nbuy all sugar at 9")
+  for _ in 0..days_in_turn {
+    busy.play_day()
+    idle.play_day()
+    expect busy.markets[0] != idle.markets[0] and busy.markets[1..] == idle.markets[1..]
+  }
+}
+
 const ana = 0
 const beto = 1
 
