@@ -30,5 +30,14 @@ pub fn Chart.find_player(self, name: Str) -> Int? {
 
 pub fn Chart.home_league(self, player: Size) -> Size { @ports[@players[player].home].league }
 
+// The league of a boat's home port.
+pub fn Chart.home_of(self, boat: Size) -> Size { @home_league(@boats[boat].owner) }
+
+pub spec fn Chart.is_home_of(self, boat: Int, league: Int) -> Bool {
+  @boats.get(boat) is some(listed)
+    and @players.get(listed.owner) is some(owner)
+    and @ports.get(owner.home)?.league == league
+}
+
 // No boat sails past the last port.
 pub fn Chart.last_league(self) -> Size { @ports.map(port => port.league).max() else 0 }

@@ -53,6 +53,7 @@ pub fn Course.take_orders(edit self, edit waiting: Instructions, home: Size) {
   }
 
   claim waiting.standing == old waiting.standing and @league == old @league
+  claim @has_taken_orders(waiting, old self, old waiting, home)
 
   if @league != home or not @calls.is_empty() { return }
   @calls = if waiting.voyage.is_empty() {
@@ -62,17 +63,66 @@ pub fn Course.take_orders(edit self, edit waiting: Instructions, home: Size) {
   }
 }
 
+// The calls that a boat has to make once it has looked for orders in the morning.
+pub spec fn Course.calls_with(self, waiting: Instructions, home: Int) -> [Call] {
+  if not @is_free_at(home) { return @calls }
+  if waiting.voyage.is_empty() { waiting.standing } else { waiting.voyage }
+}
+
+pub spec fn Course.is_free_at(self, home: Int) -> Bool { @league == home and @calls.is_empty() }
+
+pub spec fn Course.has_taken_orders(
+  self,
+  left: Instructions,
+  eve: Course,
+  waiting: Instructions,
+  home: Int,
+) -> Bool {
+  @calls == eve.calls_with(waiting, home)
+    and @league == eve.league
+    and @days_waited == eve.days_waited
+    and left.standing == waiting.standing
+    and if eve.is_free_at(home) { left.voyage.is_empty() } else { left.voyage == waiting.voyage }
+}
+
 // The port at which the boat wants a berth today, if it has reached its next call.
 pub fn Course.port_reached(self, chart: Chart) -> Size? {
+  claim every port: Int { (result == port) == @is_calling_at(port, chart) }
+
   call = try @calls.first()
   if chart.ports[call.port].league == @league { call.port } else { none }
+}
+
+pub spec fn Course.is_calling_at(self, port: Int, chart: Chart) -> Bool {
+  @calls.first()?.port == port and chart.ports.get(port)?.league == @league
 }
 
 // Sails a day toward the next call, or home after the last.
 pub fn Course.sail(edit self, chart: Chart, home: Size) {
   // No boat, and so no news, goes faster than a league a day.
   claim -1 <= @league - old @league <= 1
+  claim @has_sailed_from(old self, chart, home)
 
   goal = if @calls.first() is some(call) { chart.ports[call.port].league } else { home }
   @league += (goal - @league).sign()
+}
+
+// Whether a boat is a league nearer to its next call, or to its home if it has none, than it was.
+pub spec fn Course.has_sailed_from(self, dawn: Course, chart: Chart, home: Int) -> Bool {
+  goal = if dawn.calls.first() is some(call) {
+    chart.ports.get(call.port)?.league else home
+  } else {
+    home
+  }
+
+  @calls == dawn.calls
+    and @days_waited == dawn.days_waited
+    and @league
+      == if goal > dawn.league {
+        dawn.league + 1
+      } else if goal < dawn.league {
+        dawn.league - 1
+      } else {
+        goal
+      }
 }

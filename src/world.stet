@@ -1,10 +1,12 @@
 // The whole truth of a game, which no player sees, and the order of events in a day.
 
+part claims/locality
+
 import bytes { Bytes }
-import ./berths { Waiting }
 import ./chart { Chart }
+import ./harbor { Harbor }
 import ./luck { Luck }
-import ./market { Hold, Stall, Swing, Trader }
+import ./market { Hold, Stall, Swing }
 import ./meetings { spread, was_told }
 import ./news { BoatNews, Logbook, MarketNews, News, Subject }
 import ./orders { Orders }
@@ -108,7 +110,13 @@ fn World.play_day(edit self) {
   // A home learns only what's in the logbook of a boat that lies in its port that night.
   claim @homes_heard_only_boats(old @homes)
 
-  @day += 1
+  // Nothing that's played changes the luck of the days to come.
+  claim @has_odds_of(old self)
+
+  // Each market and boat ends the day as its own harbor leaves it, or as it sails.
+  claim (old self).next_dawn() returns _ and @has_worked_from((old self).next_dawn())
+
+  @begin_day()
   at_dawn = @leagues()
   @sail_and_trade()
   @meet_at_sea(at_dawn)
@@ -126,18 +134,77 @@ spec fn World.homes_heard_only_boats(self, earlier: [Logbook]) -> Bool {
 
 fn World.leagues(self) -> List<Size> { @courses.map(course => course.league) }
 
-fn World.sail_and_trade(edit self) {
-  claim @courses.size == old @courses.size
+// The boats that are free at home take up their orders.
+fn World.begin_day(edit self) {
+  claim @day == old @day + 1
+  claim @courses.size == old @courses.size and @instructions.size == old @instructions.size
   claim every boat in 0..@courses.size {
-    (@courses[boat].league - (old @courses)[boat].league).abs() <= 1
+    @chart.home_of(boat) returns _
+      and boat < @instructions.size
+      and @courses[boat].has_taken_orders(
+        @instructions[boat],
+        (old @courses)[boat],
+        (old @instructions)[boat],
+        @chart.home_of(boat),
+      )
   }
 
-  drawn = @luck()
-  queues = @sail_or_queue(drawn.lots)
-  for port, queue in queues { @work_port(port, queue) }
+  @day += 1
+  for boat, edit course in @courses {
+    course.take_orders(edit @instructions[boat], @chart.home_of(boat))
+  }
+}
 
-  for port, edit stalls in @markets {
-    for good, edit stall in stalls { stall.restock(drawn.changes[port][good]) }
+// Each boat that's at its next call spends the day in that harbor, and the others sail.
+fn World.sail_and_trade(edit self) {
+  spec dawn = old self
+
+  claim @courses.size == dawn.courses.size and @holds.size == dawn.holds.size
+  claim every boat in 0..@courses.size {
+    (@courses[boat].league - dawn.courses[boat].league).abs() <= 1
+  }
+
+  claim @has_worked_from(dawn)
+  claim @has_odds_of(dawn)
+
+  drawn = @luck()
+  queues = List.filled_by(@markets.size, port => @queue_at(port))
+  harbors = List.filled_by(@markets.size, port => @harbor(port, drawn).at_dusk())
+  @markets = harbors.map(harbor => harbor.stalls)
+  for boat, edit course in @courses {
+    if course.port_reached(@chart) is some(port) {
+      place = queues[port].find(boat) else panic("a boat that's at its call is in the queue")
+      course = harbors[port].courses[place]
+      @holds[boat] = harbors[port].holds[place]
+    } else {
+      course.sail(@chart, @chart.home_of(boat))
+    }
+  }
+}
+
+// The boats that want a berth at a port today.
+fn World.queue_at(self, port: Size) -> List<Size> {
+  claim result == @queue_among(@courses.size, port)
+
+  var queue = List<Size>()
+  for boat, course in @courses {
+    invariant queue == @queue_among(boat, port)
+
+    if course.port_reached(@chart) == port { queue.push(boat) }
+  }
+
+  queue
+}
+
+fn World.harbor(self, port: Size, drawn: Luck) -> Harbor {
+  queue = @queue_at(port)
+  Harbor {
+    berths: @chart.ports[port].berths,
+    stalls: @markets[port],
+    changes: drawn.changes[port],
+    lots: queue.map(boat => drawn.lots[boat]),
+    courses: queue.map(boat => @courses[boat]),
+    holds: queue.map(boat => @holds[boat]),
   }
 }
 
@@ -145,55 +212,6 @@ fn World.luck(self) -> Luck { luck.draw(@seed, @day, @courses.size, @swings()) }
 
 fn World.swings(self) -> List<List<Swing>> {
   @markets.map(stalls => stalls.map(stall => stall.swing()))
-}
-
-// Whether two worlds have the same setup, as far as luck goes. Their boats and stocks may differ.
-pub spec fn World.has_odds_of(self, other: World) -> Bool {
-  @seed == other.seed
-    and @courses.size == other.courses.size
-    and @markets.size == other.markets.size
-    and every port, stalls in @markets {
-      stalls.size == other.markets[port].size
-        and every good, stall in stalls { stall.has_terms_of(other.markets[port][good]) }
-    }
-}
-
-// Luck carries no news: a day's draws are the same whatever the players have done.
-pub proof fn luck_ignores_play(a: World, b: World) {
-  require a.has_odds_of(b), a.day == b.day
-  claim if a.luck() returns for_a {
-    if b.luck() returns for_b { for_a == for_b }
-  }
-}
-
-// Sails each boat that isn't at its next call, and returns each port's queue of those that are.
-fn World.sail_or_queue(edit self, lots: [Size]) -> List<List<Waiting>> {
-  var queues = List.filled(@chart.ports.size, List<Waiting>())
-  for boat, edit course in @courses {
-    home = @chart.home_league(@chart.boats[boat].owner)
-    course.take_orders(edit @instructions[boat], home)
-    if course.port_reached(@chart) is some(port) {
-      queues[port].push(Waiting { boat, days_waited: course.days_waited, lot: lots[boat] })
-    } else {
-      course.sail(@chart, home)
-    }
-  }
-
-  queues
-}
-
-// The boats that get a berth make their call, and the rest wait another day.
-fn World.work_port(edit self, port: Size, queue: [Waiting]) {
-  for waiting in queue { @courses[waiting.boat].days_waited += 1 }
-
-  var traders = List<Trader>()
-  for berthed in berths.allot(queue, @chart.ports[port].berths) {
-    edit course = @courses[berthed.boat]
-    course.days_waited = 0
-    traders.push(Trader { boat: berthed.boat, trades: course.calls.remove(0).trades })
-  }
-
-  market.trade(edit @markets[port], edit @holds, traders)
 }
 
 // Boats that cross during the day hail each other. The sum of a boat's two leagues is twice its
