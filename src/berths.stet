@@ -9,6 +9,7 @@ pub fn allot(queue: [Waiting], berths: Size) -> List<Waiting> {
   // No berth is shared, or left empty while a boat waits.
   claim result.size == min(berths, queue.size)
   claim every boat: Waiting { result.count_of(boat) <= queue.count_of(boat) }
+  claim if are_different_boats(queue) { are_different_boats(result) }
 
   // Nobody gets in ahead of a boat that has waited longer.
   claim every berthed in result {
@@ -20,4 +21,10 @@ pub fn allot(queue: [Waiting], berths: Size) -> List<Waiting> {
   var ranked = queue.sorted_by(boat => (-boat.days_waited, boat.lot))
   ranked.truncate(berths)
   ranked
+}
+
+pub spec fn are_different_boats(queue: [Waiting]) -> Bool {
+  every i in 0..queue.size {
+    every j in 0..i { queue[i].boat != queue[j].boat }
+  }
 }

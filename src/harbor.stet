@@ -1,7 +1,7 @@
 // A day at one port. It isn't given the world, so nothing that's elsewhere can bear on it.
 
 import ./berths { Waiting }
-import ./market { Hold, Stall, Trader }
+import ./market { Hold, Stall, Trader, crates_aboard }
 import ./sailing { Course }
 
 pub data Harbor {
@@ -18,9 +18,52 @@ pub data Harbor {
 // The boats that get a berth make their call, and the rest wait another day.
 pub fn Harbor.at_dusk(self) -> Harbor {
   claim result.courses.size == @courses.size and result.holds.size == @holds.size
-  claim every i, course in result.courses { course.league == @courses[i].league }
+  claim every boat, course in result.courses {
+    course.has_waited(@courses[boat]) and result.holds.get(boat) == @holds.get(boat)
+      or course.has_called(@courses[boat])
+        and if @holds.get(boat) is some(hold) {
+          result.holds[boat].has_kept_to(@courses[boat].calls[0].trades, hold)
+        }
+  }
+
+  // No berth is shared, or left empty while a boat waits.
+  claim result.courses.count(course => course.days_waited == 0) == min(@berths, @courses.size)
+
+  // Nobody gets in ahead of a boat that has waited longer.
+  claim every berthed in 0..@courses.size {
+    every other in 0..@courses.size {
+      if result.courses[berthed].days_waited == 0 and result.courses[other].days_waited > 0 {
+        @courses[other].days_waited <= @courses[berthed].days_waited
+      }
+    }
+  }
+
   claim result.stalls.size == @stalls.size
   claim every good, stall in result.stalls { stall.has_terms_of(@stalls[good]) }
+
+  // A stock changes only by the crates that the boats take or leave, and then by the town's.
+  claim every good, stall in result.stalls {
+    loaded = crates_aboard(result.holds, good) - crates_aboard(@holds, good)
+    good < @changes.size
+      and stall.stock == max(0, min(@stalls[good].stock - loaded + @changes[good], stall.room))
+  }
+
+  // A boat at a berth does all that it can of its call's trades, before the town's change.
+  claim any traded: List<Stall> {
+    traded.size == @stalls.size
+      and (every good, stall in traded {
+        stall.has_terms_of(@stalls[good])
+          and stall.stock + crates_aboard(result.holds, good)
+            == @stalls[good].stock + crates_aboard(@holds, good)
+      })
+      and every boat, course in result.courses {
+        if course.days_waited == 0
+            and @courses[boat].calls.first() is some(call)
+            and @holds.get(boat) is some(hold) {
+          result.holds[boat].has_finished(call.trades, hold, traded)
+        }
+      }
+  }
 
   queue = List.filled_by(@courses.size, boat => {
     Waiting { boat, days_waited: @courses[boat].days_waited, lot: @lots[boat] }
@@ -28,7 +71,27 @@ pub fn Harbor.at_dusk(self) -> Harbor {
 
   var harbor = copy self, traders = List<Trader>()
   for edit course in harbor.courses { course.days_waited += 1 }
-  for berthed in berths.allot(queue, @berths) {
+  allotted = berths.allot(queue, @berths)
+  prove every waiting in allotted { queue.has(waiting) }
+  prove every waiting in allotted { waiting.boat < queue.size and queue[waiting.boat] == waiting }
+  prove every i in 0..allotted.size {
+    every j in 0..i { allotted[i].boat != allotted[j].boat }
+  }
+
+  for at, berthed in allotted {
+    invariant traders.size == at
+    invariant every i in 0..at {
+      traders[i].boat == allotted[i].boat
+        and @courses[allotted[i].boat].calls.first()?.trades == traders[i].trades
+        and harbor.courses[allotted[i].boat].has_called(@courses[allotted[i].boat])
+    }
+
+    invariant every boat, course in harbor.courses {
+      (any i in 0..at { allotted[i].boat == boat }) or course.has_waited(@courses[boat])
+    }
+
+    invariant harbor.courses.count(course => course.days_waited == 0) == at
+
     edit course = harbor.courses[berthed.boat]
     course.days_waited = 0
     traders.push(Trader { boat: berthed.boat, trades: course.calls.remove(0).trades })

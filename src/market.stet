@@ -76,18 +76,22 @@ pub fn Hold.new(capacity: Amount, coins: Amount, goods: Size) -> Hold {
 
 pub spec fn Hold.crates_of(self, good: Int) -> Int { @cargo.get(good) else 0 }
 
+spec fn Hold.can_deal(self, stall: Stall, trade: Trade) -> Bool {
+  quote = stall.quote()
+  match trade.side {
+    :buy =>
+      quote.buy_at is some(price) and price <= min(trade.limit, @coins) and @cargo.sum() < @capacity
+    :sell => quote.sell_at is some(price) and price >= trade.limit and @crates_of(trade.good) > 0
+  }
+}
+
 // Buys or sells one crate, and returns whether it could.
 fn Hold.deal(edit self, edit stall: Stall, trade: Trade) -> Bool {
   require trade.good < @cargo.size
   spec quote = (old stall).quote()
   spec had = (old self).crates_of(trade.good)
 
-  claim result == match trade.side {
-    :buy => quote.buy_at is some(price)
-      and price <= min(trade.limit, old @coins)
-      and (old @cargo).sum() < @capacity
-    :sell => quote.sell_at is some(price) and price >= trade.limit and had > 0
-  }
+  claim result == (old self).can_deal(old stall, trade)
 
   // A crate changes hands at the quoted price, and never beyond the player's limit.
   claim if result and trade.side is :buy {
@@ -102,7 +106,7 @@ fn Hold.deal(edit self, edit stall: Stall, trade: Trade) -> Bool {
       and @coins - old @coins >= trade.limit
   }
 
-  claim if not result { self == old self }
+  claim if not result { self == old self and stall == old stall }
   claim stall.has_terms_of(old stall)
   claim stall.stock + @crates_of(trade.good) == old stall.stock + had
   claim every good: Int {
@@ -143,17 +147,123 @@ pub fn trade(edit stalls: [Stall], edit holds: [Hold], take traders: List<Trader
 
   claim every good in 0..stalls.size { stalls[good].has_terms_of((old stalls)[good]) }
 
+  // A boat trades only as its own orders allow, and one that has no berth doesn't trade.
+  claim if are_different_boats(old traders) {
+    every trader in old traders {
+      if trader.boat < holds.size {
+        holds[trader.boat].has_kept_to(trader.trades, (old holds)[trader.boat])
+      }
+    }
+  }
+
+  claim every boat in 0..holds.size {
+    (any trader in old traders { trader.boat == boat }) or holds[boat] == (old holds)[boat]
+  }
+
+  // Trading goes on until no more of any order can be done.
+  claim if are_different_boats(old traders) {
+    every trader in old traders {
+      if trader.boat < holds.size {
+        holds[trader.boat].has_finished(trader.trades, (old holds)[trader.boat], stalls)
+      }
+    }
+  }
+
+  spec ordered = traders
   var is_busy = true
   while is_busy {
+    invariant are_part_way(traders, holds, ordered, old holds)
+    invariant is_busy or every trader in traders {
+      trader.boat < holds.size and not holds[trader.boat].can_deal_any(stalls, trader.trades)
+    }
+
     is_busy = false
-    for edit trader in traders {
+    for at, edit trader in traders {
+      invariant is_busy or every i in 0..at {
+        traders[i].boat < holds.size
+          and not holds[traders[i].boat].can_deal_any(stalls, traders[i].trades)
+      }
+
+      invariant are_part_way(traders, holds, ordered, old holds)
+
       if deal_next(edit stalls, edit holds[trader.boat], edit trader.trades) { is_busy = true }
     }
   }
 }
 
+pub spec fn are_different_boats(traders: [Trader]) -> Bool {
+  every i in 0..traders.size {
+    every j in 0..i { traders[i].boat != traders[j].boat }
+  }
+}
+
+spec fn are_part_way(traders: [Trader], holds: [Hold], ordered: [Trader], before: [Hold]) -> Bool {
+  traders.size == ordered.size and holds.size == before.size and every i, trader in traders {
+    trader.boat == ordered[i].boat
+      and if are_different_boats(ordered) and trader.boat < holds.size {
+        holds[trader.boat].has_done(ordered[i].trades, trader.trades, before[trader.boat])
+      }
+  }
+}
+
+// Whether a hold has changed only by some of the crates that were ordered, within their limits.
+pub spec fn Hold.has_kept_to(self, ordered: [Trade], before: Hold) -> Bool {
+  any left: List<Trade> { @has_done(ordered, left, before) }
+}
+
+// The same, and no more of the orders can be done at these stalls.
+pub spec fn Hold.has_finished(self, ordered: [Trade], before: Hold, stalls: [Stall]) -> Bool {
+  any left: List<Trade> {
+    @has_done(ordered, left, before) and not @can_deal_any(stalls, left)
+  }
+}
+
+// `left` is the part of each trade that wasn't done. The boat has at least the coins that it would
+// have if each crate had gone at its limit.
+spec fn Hold.has_done(self, ordered: [Trade], left: [Trade], before: Hold) -> Bool {
+  left.size == ordered.size
+    and (every i, rest in left {
+      rest.side == ordered[i].side
+        and rest.good == ordered[i].good
+        and rest.limit == ordered[i].limit
+        and rest.crates <= ordered[i].crates
+    })
+    and (every good: Int {
+      @crates_of(good) - before.crates_of(good)
+        == crates_wanted(ordered, good) - crates_wanted(left, good)
+    })
+    and before.coins - @coins <= cost_at_limits(ordered) - cost_at_limits(left)
+    and @capacity == before.capacity
+    and @cargo.size == before.cargo.size
+}
+
+// In these two, a sale counts as less than nothing.
+spec fn crates_wanted(trades: [Trade], good: Int) -> Int {
+  trades.sum(trade => if trade.good != good {
+    0
+  } else if trade.side is :buy {
+    trade.crates
+  } else {
+    -trade.crates
+  })
+}
+
+spec fn cost_at_limits(trades: [Trade]) -> Int {
+  trades.sum(trade => if trade.side is :buy {
+    trade.crates * trade.limit
+  } else {
+    -(trade.crates * trade.limit)
+  })
+}
+
 pub spec fn crates_aboard(holds: [Hold], good: Int) -> Int {
   holds.sum(hold => hold.crates_of(good))
+}
+
+spec fn Hold.can_deal_any(self, stalls: [Stall], trades: [Trade]) -> Bool {
+  any trade in trades {
+    trade.crates > 0 and stalls.get(trade.good) is some(stall) and @can_deal(stall, trade)
+  }
 }
 
 // Deals one crate of the first trade that can still be done, and returns whether there was one.
@@ -164,6 +274,10 @@ fn deal_next(edit stalls: [Stall], edit hold: Hold, edit trades: [Trade]) -> Boo
   }
 
   claim every good in 0..stalls.size { stalls[good].has_terms_of((old stalls)[good]) }
+
+  claim hold.has_done(old trades, trades, old hold)
+  claim result == (old hold).can_deal_any(old stalls, old trades)
+  claim result or stalls == old stalls and hold == old hold and trades == old trades
 
   for edit wanted in trades {
     if wanted.crates > 0 and hold.deal(edit stalls[wanted.good], wanted) {

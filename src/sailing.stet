@@ -126,3 +126,13 @@ pub spec fn Course.has_sailed_from(self, dawn: Course, chart: Chart, home: Int) 
         goal
       }
 }
+
+// Whether a boat has spent the day waiting for a berth.
+pub spec fn Course.has_waited(self, dawn: Course) -> Bool {
+  @league == dawn.league and @calls == dawn.calls and @days_waited == dawn.days_waited + 1
+}
+
+// Whether a boat has spent the day at a berth, and so made its next call.
+pub spec fn Course.has_called(self, dawn: Course) -> Bool {
+  @league == dawn.league and dawn.calls.size > 0 and @calls == dawn.calls[1..] and @days_waited == 0
+}
