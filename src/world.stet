@@ -1,6 +1,6 @@
 // The whole truth of a game, which no player sees, and the order of events in a day.
 
-part claims/locality
+part claims/locality, claims/voyages
 
 import bytes { Bytes }
 import ./chart { Chart }
@@ -114,7 +114,17 @@ fn World.play_day(edit self) {
   claim @has_odds_of(old self)
 
   // Each market and boat ends the day as its own harbor leaves it, or as it sails.
-  claim (old self).next_dawn() returns _ and @has_worked_from((old self).next_dawn())
+  spec dawn = (old self).next_dawn()
+  claim (old self).next_dawn() returns _ and @has_worked_from(dawn)
+
+  // No other player's orders can move my boats.
+  claim @has_obeyed_orders(old self) by { boats_follow_their_calls(self, dawn) }
+
+  claim every port in 0..@markets.size {
+    @has_berthed_fairly(dawn, port) and @has_kept_crates(dawn, port)
+  } by {
+    ports_keep_their_rules(self, dawn, port)
+  }
 
   @begin_day()
   at_dawn = @leagues()

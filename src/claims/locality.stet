@@ -39,6 +39,7 @@ spec fn World.queue_among(self, count: Int, port: Int) -> [Int] {
 
 // Each market, and each boat that called, is as that one harbor left it. The other boats sailed.
 spec fn World.has_worked_from(self, dawn: World) -> Bool {
+  opaque
   dawn.luck() returns _
     and @markets.size == dawn.markets.size
     and @courses.size == dawn.courses.size
