@@ -34,9 +34,11 @@ pub fn Chart.home_league(self, player: Size) -> Size { @ports[@players[player].h
 pub fn Chart.home_of(self, boat: Size) -> Size { @home_league(@boats[boat].owner) }
 
 pub spec fn Chart.is_home_of(self, boat: Int, league: Int) -> Bool {
-  @boats.get(boat) is some(listed)
-    and @players.get(listed.owner) is some(owner)
-    and @ports.get(owner.home)?.league == league
+  @boats.get(boat) is some(listed) and @is_players_home(listed.owner, league)
+}
+
+pub spec fn Chart.is_players_home(self, player: Int, league: Int) -> Bool {
+  @players.get(player) is some(listed) and @ports.get(listed.home)?.league == league
 }
 
 // No boat sails past the last port.

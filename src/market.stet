@@ -31,6 +31,9 @@ fn Stall.price_of(self, crate: Int) -> Size {
 }
 
 pub fn Stall.quote(self) -> Quote {
+  claim result.stock == @stock
+  claim (result.buy_at is none) == (@stock == 0) and (result.sell_at is none) == (@stock == @room)
+
   Quote {
     stock: @stock,
     buy_at: if @stock > 0 { @price_of(@stock) } else { none },

@@ -1,6 +1,6 @@
 // The whole truth of a game, which no player sees, and the order of events in a day.
 
-part claims/locality, claims/voyages
+part claims/locality, claims/secrecy, claims/voyages
 
 import bytes { Bytes }
 import ./chart { Chart }
@@ -35,6 +35,7 @@ pub World is Bytes
 
 pub fn World.new(setup: Setup) -> World {
   claim result.no_news_outran_the_boats()
+  claim result.day == 0 and result.knows_only_what_it_sees()
 
   chart = setup.chart
   var world = World {
@@ -107,6 +108,12 @@ fn World.play_day(edit self) {
   claim @is_as_fresh_as(old self)
   claim if (old self).no_news_outran_the_boats() { @no_news_outran_the_boats() }
 
+  claim @day == old @day + 1
+
+  // A boat learns only what it sees, or hears from a boat that it meets. It misses none of that.
+  claim @boats_learned_fairly(old self)
+  claim @boats_told_all(old self) and @all_was_noted()
+
   // A home learns only what's in the logbook of a boat that lies in its port that night.
   claim @homes_heard_only_boats(old @homes)
 
@@ -130,6 +137,27 @@ fn World.play_day(edit self) {
   at_dawn = @leagues()
   @sail_and_trade()
   @meet_at_sea(at_dawn)
+  prove every a in 0..@courses.size {
+    every b in 0..@courses.size {
+      (at_dawn[a] + @courses[a].league == at_dawn[b] + @courses[b].league)
+        == @met_by_day(a, b, old self)
+    }
+  }
+
+  prove every boat, logbook in @logbooks {
+    every subject: Subject {
+      any teller, told in old @logbooks {
+        told.about(subject) == logbook.about(subject) and @met_by_day(teller, boat, old self)
+      }
+    }
+  }
+
+  prove every boat, logbook in @logbooks {
+    every teller, told in old @logbooks {
+      if @met_by_day(teller, boat, old self) { logbook.is_as_fresh_as(told) }
+    }
+  }
+
   @spend_night()
 }
 
@@ -235,11 +263,23 @@ fn World.meet_at_sea(edit self, at_dawn: [Size]) {
 // and with the players whose home port it is.
 fn World.spend_night(edit self) {
   claim if (old self).no_news_outran_the_boats() { @no_news_outran_the_boats() }
-
-  for boat in 0..@courses.size {
-    for news in @seen_from(boat) { @logbooks[boat].note(news) }
+  claim @is_as_fresh_as(old self) and @all_was_noted() and @homes_heard_only_boats(old @homes)
+  claim every boat, logbook in @logbooks {
+    every subject: Subject {
+      logbook.about(subject) is some(news) and @shows(news, @league_of(boat))
+        or any teller, told in old @logbooks {
+          told.about(subject) == logbook.about(subject) and @league_of(teller) == @league_of(boat)
+        }
+    }
   }
 
+  claim every boat, logbook in @logbooks {
+    every teller, told in old @logbooks {
+      if @league_of(teller) == @league_of(boat) { logbook.is_as_fresh_as(told) }
+    }
+  }
+
+  @write_logbooks()
   leagues = @leagues()
   spread(edit @logbooks, leagues, copy @logbooks, leagues)
 
@@ -247,12 +287,41 @@ fn World.spend_night(edit self) {
   spread(edit @homes, home_leagues, @logbooks, leagues)
 }
 
+fn World.write_logbooks(edit self) {
+  claim @logbooks.size == old @logbooks.size
+  claim every boat, logbook in @logbooks { logbook.is_as_fresh_as((old @logbooks)[boat]) }
+  claim every boat, logbook in @logbooks {
+    every subject: Subject {
+      logbook.about(subject) == (old @logbooks)[boat].about(subject)
+        or logbook.about(subject) is some(news) and @shows(news, @league_of(boat))
+    }
+  }
+
+  claim every boat in 0..@courses.size { @has_written_up(boat) }
+
+  for boat in 0..@courses.size {
+    invariant every done in 0..boat { @has_written_up(done) }
+
+    seen = @seen_from(boat)
+    for at, news in seen {
+      invariant every done in 0..boat { @has_written_up(done) }
+      invariant every i in 0..at {
+        boat < @logbooks.size and @logbooks[boat].date_of(seen[i].subject()) >= @day
+      }
+
+      @logbooks[boat].note(news)
+    }
+  }
+}
+
 // What a boat sees for itself. Everything is seen at one moment of the day, so two pieces of news
 // with the same subject and date never disagree.
 fn World.seen_from(self, boat: Size) -> List<News> {
-  // It's dated today, and is about the place where the boat lies.
-  claim every news in result {
-    news.day == @day and could_arrive(news, @courses[boat].league, @day, @chart)
+  // It's true this evening, and is about the place where the boat lies.
+  claim every news in result { @shows(news, @league_of(boat)) }
+  claim result.first()?.subject() == Subject.boat(boat)
+  claim if @chart.ports.find_where(port => port.league == @league_of(boat)) is some(port) {
+    result.get(1)?.subject() == Subject.market(port)
   }
 
   league = @courses[boat].league

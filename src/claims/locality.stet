@@ -16,6 +16,11 @@ pub fn World.next_day(self) -> World {
   next
 }
 
+pub spec fn World.is_day_after(self, eve: World) -> Bool {
+  opaque
+  eve.next_day() returns _ and identical(self, eve.next_day())
+}
+
 // Those of the first `count` boats that want a berth at a port, each once.
 spec fn World.queue_among(self, count: Int, port: Int) -> [Int] {
   claim every boat: Int {

@@ -1,0 +1,154 @@
+// Where each piece of news comes from, and that it was true on its date.
+
+part of world
+
+// Whether a piece of news is just what can be seen at a league this evening.
+pub spec fn World.shows(self, news: News, league: Int) -> Bool {
+  news.day == @day and match news.fact {
+    :boat(seen) => seen.league == league
+      and @lies_at(seen.boat, league)
+      and @holds.get(seen.boat) is some(hold)
+      and seen.coins == hold.coins
+      and seen.cargo == hold.cargo
+    :market(seen) => @chart.ports.get(seen.port)?.league == league
+      and @markets.get(seen.port) is some(stalls)
+      and seen.quotes.size == stalls.size
+      and every good, stall in stalls { seen.quotes[good] == stall.quote() }
+  }
+}
+
+spec fn World.lies_at(self, boat: Int, league: Int) -> Bool { @courses.get(boat)?.league == league }
+
+spec fn World.league_of(self, boat: Int) -> Int { @courses.get(boat)?.league else -1 }
+
+// Whether two boats have spent the day side by side, or have crossed. A boat is beside itself.
+spec fn World.met_by_day(self, a: Int, b: Int, eve: World) -> Bool {
+  eve.league_of(a) == eve.league_of(b) and @league_of(a) == @league_of(b)
+    or eve.league_of(a) == @league_of(b) and @league_of(a) == eve.league_of(b)
+}
+
+// Whether what was in the teller's logbook last night can reach the listener today: the teller met
+// by day a boat that lies with the listener tonight. That boat may be either of the two.
+spec fn World.can_tell(self, teller: Int, listener: Int, eve: World) -> Bool {
+  any go_between in 0..@courses.size {
+    @met_by_day(teller, go_between, eve) and @league_of(go_between) == @league_of(listener)
+  }
+}
+
+// Whatever is new in a boat's logbook, it sees tonight or has heard, word for word, from a boat
+// that it met.
+spec fn World.boats_learned_fairly(self, eve: World) -> Bool {
+  @logbooks.size == eve.logbooks.size and every boat, logbook in @logbooks {
+    every subject: Subject {
+      logbook.about(subject) == eve.logbooks[boat].about(subject)
+        or logbook.about(subject) is some(news) and @shows(news, @league_of(boat))
+        or any teller, told in eve.logbooks {
+          told.about(subject) == logbook.about(subject) and @can_tell(teller, boat, eve)
+        }
+    }
+  }
+}
+
+// No boat keeps anything back from those that it meets.
+spec fn World.boats_told_all(self, eve: World) -> Bool {
+  every boat, logbook in @logbooks {
+    every teller, told in eve.logbooks {
+      if @can_tell(teller, boat, eve) { logbook.is_as_fresh_as(told) }
+    }
+  }
+}
+
+// Whether a boat has tonight's news of itself, and of the port where it lies.
+spec fn World.has_written_up(self, boat: Int) -> Bool {
+  logbook = @logbooks.get(boat) else return false
+  logbook.date_of(:boat(boat)) >= @day
+    and if @chart.ports.find_where(port => port.league == @league_of(boat)) is some(port) {
+      logbook.date_of(:market(port)) >= @day
+    }
+}
+
+// Each boat has tonight's news of the boats and the port where it lies, and has told all that it
+// knows to the homes there.
+spec fn World.all_was_noted(self) -> Bool {
+  @logbooks.size == @courses.size and every boat, logbook in @logbooks {
+    league = @league_of(boat)
+    (every other in 0..@courses.size {
+      if @lies_at(other, league) { logbook.date_of(:boat(other)) >= @day }
+    })
+      and @has_written_up(boat)
+      and every player, home in @homes {
+        if @chart.is_players_home(player, league) { home.is_as_fresh_as(logbook) }
+      }
+  }
+}
+
+// Nobody knows anything but what can be seen from where they are, as at the start of a game.
+pub spec fn World.knows_only_what_it_sees(self) -> Bool {
+  (every boat, logbook in @logbooks { @shows_all_of(logbook, @league_of(boat)) })
+    and every player, home in @homes { @shows_all_of(home, @chart.home_league(player)) }
+}
+
+spec fn World.shows_all_of(self, logbook: Logbook, league: Int) -> Bool {
+  every subject: Subject {
+    if logbook.about(subject) is some(news) { @shows(news, league) }
+  }
+}
+
+// `evenings` has a game's world on each evening from its first, and `waiting` the orders that lay
+// at home the next morning, whatever they were. Every piece of news, aboard or at home, is just
+// what could be seen on the evening of its date.
+pub proof fn news_was_true_on_its_date(evenings: [World], waiting: [List<Instructions>]) {
+  require evenings.size == waiting.size + 1
+  require evenings[0].day == 0 and evenings[0].knows_only_what_it_sees()
+  require every day in 0..waiting.size {
+    evenings[day + 1].is_day_after(World { ..evenings[day], instructions: waiting[day] })
+  }
+
+  claim every day, world in evenings { world.day == day and world.remembers_truly(evenings) }
+
+  truth_lasts(evenings, waiting, evenings.size)
+}
+
+spec fn World.remembers_truly(self, evenings: [World]) -> Bool {
+  (every logbook in @logbooks { is_true(logbook, evenings) })
+    and every home in @homes { is_true(home, evenings) }
+}
+
+spec fn is_true(logbook: Logbook, evenings: [World]) -> Bool {
+  every subject: Subject {
+    if logbook.about(subject) is some(news) {
+      evenings.get(news.day) is some(then) and any league: Int { then.shows(news, league) }
+    }
+  }
+}
+
+proof fn truth_lasts(evenings: [World], waiting: [List<Instructions>], days: Int) {
+  require evenings.size == waiting.size + 1, 1 <= days <= evenings.size
+  require evenings[0].day == 0 and evenings[0].knows_only_what_it_sees()
+  require every day in 0..waiting.size {
+    evenings[day + 1].is_day_after(World { ..evenings[day], instructions: waiting[day] })
+  }
+
+  claim every day in 0..days {
+    evenings[day].day == day and evenings[day].remembers_truly(evenings)
+  }
+
+  if days > 1 {
+    truth_lasts(evenings, waiting, days - 1)
+    truth_lasts_a_day(
+      World { ..evenings[days - 2], instructions: waiting[days - 2] },
+      evenings[days - 1],
+      evenings,
+    )
+  }
+}
+
+proof fn truth_lasts_a_day(eve: World, dusk: World, evenings: [World]) {
+  require dusk.is_day_after(eve), eve.remembers_truly(evenings)
+  require eve.day + 1 < evenings.size, identical(evenings[eve.day + 1], dusk)
+  claim dusk.day == eve.day + 1 and dusk.remembers_truly(evenings)
+
+  prove dusk.day == eve.day + 1
+  prove dusk.boats_learned_fairly(eve) and dusk.homes_heard_only_boats(eve.homes)
+  prove every logbook in dusk.logbooks { is_true(logbook, evenings) }
+}
