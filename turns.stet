@@ -5,6 +5,7 @@ import ./src/chart { Chart }
 import ./src/inbox { Verdict }
 import ./src/lines { Mistake }
 import ./src/market
+import ./src/orders { Orders }
 import ./src/report { Report }
 import ./src/saving { BadSave }
 import ./src/setup { read_setup }
@@ -37,6 +38,8 @@ export fn Game.turn(self) -> Size { @world.turn() }
 
 // Says what `play` would do with each order file, and changes nothing.
 export fn Game.check(self, files: [List<u8>]) -> List<Verdict> {
+  claim inbox.are_fair(result, files, @world.chart, @turn())
+
   inbox.judge(files, @world.chart, @turn())
 }
 
@@ -48,6 +51,15 @@ export fn Game.play(edit self, files: [List<u8>]) -> List<Verdict> {
 
   // Nobody knows anything sooner than a boat could have brought it.
   claim if (old @world).no_news_outran_the_boats() { @world.no_news_outran_the_boats() }
+
+  claim result == (old self).check(files)
+
+  // The turn is played with the orders of the accepted files, and with no others.
+  claim any orders: List<Orders?> {
+    @world.is_turn_after(old @world, orders) and every player, given in orders {
+      inbox.are_accepted(given, player, result, files, (old @world).chart, (old self).turn())
+    }
+  }
 
   verdicts = @check(files)
   @world.play_turn(inbox.orders_by_player(files, @world.chart, @turn()))

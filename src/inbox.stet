@@ -25,15 +25,83 @@ pub fn orders_by_player(files: [List<u8>], chart: Chart, turn: Size) -> List<Ord
 
 // Returns a verdict for each file.
 pub fn judge(files: [List<u8>], chart: Chart, turn: Size) -> List<Verdict> {
-  handed_in = readable(files, chart, turn)
-  files.map(file => {
-    orders = read_orders(file, chart, turn) catch mistake { return Verdict.refused(mistake) }
-    if choose(handed_in, orders.player) == orders { return :accepted(orders.player) }
+  claim are_fair(result, files, chart, turn)
 
-    is_replaced =
-      handed_in.any(other => other.player == orders.player and other.revision > orders.revision)
-    if is_replaced { :replaced(orders.player) } else { :conflicting(orders.player) }
-  })
+  // What's accepted is just what's obeyed.
+  claim if orders_by_player(files, chart, turn) returns obeyed {
+    every player, orders in obeyed { are_accepted(orders, player, result, files, chart, turn) }
+  }
+
+  handed_in = readable(files, chart, turn)
+  files.map(file => judge_one(file, handed_in, chart, turn))
+}
+
+fn judge_one(file: [u8], handed_in: [Orders], chart: Chart, turn: Size) -> Verdict {
+  claim orders_in(file, chart, turn) returns _
+  claim if orders_in(file, chart, turn) is some(orders) {
+    if handed_in.has(orders) { result.suits(orders, handed_in) }
+  } else {
+    result is :refused(_)
+  }
+
+  orders = read_orders(file, chart, turn) catch mistake { return :refused(mistake) }
+  if choose(handed_in, orders.player) == orders { return :accepted(orders.player) }
+
+  is_replaced =
+    handed_in.any(other => other.player == orders.player and other.revision > orders.revision)
+  if is_replaced { :replaced(orders.player) } else { :conflicting(orders.player) }
+}
+
+// A file is refused only if it can't be read. Otherwise its verdict depends on nothing but the
+// readable files of the same player.
+pub spec fn are_fair(verdicts: [Verdict], files: [List<u8>], chart: Chart, turn: Size) -> Bool {
+  verdicts.size == files.size
+    and readable(files, chart, turn) returns _
+    and every i, verdict in verdicts {
+      orders_in(files[i], chart, turn) returns _
+        and if orders_in(files[i], chart, turn) is some(orders) {
+          verdict.suits(orders, readable(files, chart, turn))
+        } else {
+          verdict is :refused(_)
+        }
+    }
+}
+
+spec fn Verdict.suits(self, orders: Orders, handed_in: [Orders]) -> Bool {
+  is_outdone = any other in handed_in {
+    other.player == orders.player and other.revision > orders.revision
+  }
+
+  is_tied = any other in handed_in {
+    other.player == orders.player and other.revision == orders.revision and other != orders
+  }
+
+  match self {
+    :accepted(player) => player == orders.player and not is_outdone and not is_tied
+    :replaced(player) => player == orders.player and is_outdone
+    :conflicting(player) => player == orders.player and not is_outdone and is_tied
+    :refused(_) => false
+  }
+}
+
+// Whether `orders` are what each file that's accepted for a player says, or none if there's no such
+// file.
+pub spec fn are_accepted(
+  orders: Orders?,
+  player: Int,
+  verdicts: [Verdict],
+  files: [List<u8>],
+  chart: Chart,
+  turn: Size,
+) -> Bool {
+  verdicts.size == files.size
+    and (orders is not none)
+      == (any verdict in verdicts { verdict is :accepted(whose) and whose == player })
+    and every i, verdict in verdicts {
+      if verdict is :accepted(whose) and whose == player {
+        orders_in(files[i], chart, turn) returns _ and orders_in(files[i], chart, turn) == orders
+      }
+    }
 }
 
 fn readable(files: [List<u8>], chart: Chart, turn: Size) -> List<Orders> {

@@ -1,7 +1,7 @@
 // How orders wait at home, and how a boat takes them up and follows them.
 
 import ./chart { Chart }
-import ./orders { Call, Orders }
+import ./orders { Call, Kind, Orders, Route }
 
 // What a player has left at home for one boat. Orders travel no faster than other news, so the boat
 // only finds them when it comes in.
@@ -16,14 +16,54 @@ pub fn leave_at_home(edit waiting: [Instructions], orders: [Orders?], chart: Cha
     if orders.get(chart.boats[boat].owner) is some(none) { waiting[boat] == (old waiting)[boat] }
   }
 
+  // And a player who isn't missing gets just what they asked for.
+  claim are_left(waiting, old waiting, orders, chart)
+
   for boat, listed in chart.boats {
     given = orders[listed.owner] else continue
     waiting[boat].update(given, boat)
   }
 }
 
+// Whether what waits for each boat has been changed by its owner's orders, and by nothing else.
+pub spec fn are_left(
+  waiting: [Instructions],
+  before: [Instructions],
+  orders: [Orders?],
+  chart: Chart,
+) -> Bool {
+  waiting.size == before.size
+    and waiting.size == chart.boats.size
+    and every boat, listed in chart.boats {
+      listed.owner < orders.size
+        and if orders[listed.owner] is some(given) {
+          waiting[boat].is_update_of(before[boat], given.routes, boat)
+        } else {
+          waiting[boat] == before[boat]
+        }
+    }
+}
+
+spec fn Instructions.is_update_of(self, before: Instructions, routes: [Route], boat: Int) -> Bool {
+  @voyage == calls_given(routes, :voyage, boat, before.voyage)
+    and @standing == calls_given(routes, :standing, boat, before.standing)
+}
+
+// The calls of a boat's route of this kind, or `otherwise` if it has none. A file can't give two.
+spec fn calls_given(routes: [Route], kind: Kind, boat: Int, otherwise: [Call]) -> [Call] {
+  claim result == otherwise or any route in routes { route.calls == result }
+
+  last = routes.last() else return otherwise
+  if last.kind == kind and last.boat == boat { return last.calls }
+  calls_given(routes[..routes.size - 1], kind, boat, otherwise)
+}
+
 fn Instructions.update(edit self, orders: Orders, boat: Size) {
-  for route in orders.routes {
+  claim @is_update_of(old self, orders.routes, boat)
+
+  for at, route in orders.routes {
+    invariant @is_update_of(old self, orders.routes[..at], boat)
+
     if route.boat != boat { continue }
     match route.kind {
       :voyage => @voyage = route.calls

@@ -65,9 +65,40 @@ pub fn turn_after(day: Size) -> Size { day / days_in_turn + 1 }
 pub fn World.play_turn(edit self, orders: [Orders?]) {
   claim @is_as_fresh_as(old self)
   claim if (old self).no_news_outran_the_boats() { @no_news_outran_the_boats() }
+  claim @is_turn_after(old self, orders)
 
   sailing.leave_at_home(edit @instructions, orders, @chart)
-  for _ in 0..days_in_turn { @play_day() }
+  @play_week()
+}
+
+fn World.play_week(edit self) {
+  claim @is_as_fresh_as(old self)
+  claim if (old self).no_news_outran_the_boats() { @no_news_outran_the_boats() }
+  claim @is_days_after(old self, 7)
+
+  for day in 0..days_in_turn {
+    invariant @is_days_after(old self, day)
+
+    spec eve = self
+    @play_day()
+    prove @is_day_after(eve)
+  }
+}
+
+// Whether the orders were left at home, and then seven days were played, and nothing else happened.
+// So all that's claimed of `play_day` holds for each day of a turn.
+pub spec fn World.is_turn_after(self, before: World, orders: [Orders?]) -> Bool {
+  any waiting: List<Instructions> {
+    sailing.are_left(waiting, before.instructions, orders, before.chart)
+      and @is_days_after(World { ..before, instructions: waiting }, 7)
+  }
+}
+
+spec fn World.is_days_after(self, start: World, days: Int) -> Bool {
+  decreases days
+
+  if days <= 0 { return identical(self, start) }
+  any eve: World { eve.is_days_after(start, days - 1) and @is_day_after(eve) }
 }
 
 // No boat or home has older news on any subject than it had in `earlier`.
