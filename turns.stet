@@ -68,6 +68,9 @@ export fn Game.play(edit self, files: [List<u8>]) -> List<Verdict> {
 
 // Returns what has reached a player's home, or none if the chart has no player with that number.
 export fn Game.report(self, player: Int) -> Report? {
+  claim (result is not none) == (0 <= player < @world.chart.players.size)
+  claim if result is some(told) { told.tells_home(@world, player) }
+
   if not 0 <= player < @world.chart.players.size { return none }
   report.report_for(@world, player)
 }
@@ -88,4 +91,19 @@ pub fn plays_alike(game: Game, a: [List<u8>], b: [List<u8>]) -> ProofOnly<Bool> 
   }
 
   proof_only(identical(first, second))
+}
+
+// However two games differ away from a player's home, that player gets the same report. And anyone
+// who checks some files gets the same verdicts, so a refusal gives nothing away.
+pub proof fn nothing_else_shows(a: Game, b: Game, player: Size, files: [List<u8>]) {
+  require report.have_same_home(a.world, b.world, player)
+  claim if a.report(player) returns from_a {
+    if b.report(player) returns from_b { from_a == from_b }
+  }
+
+  claim if a.check(files) returns from_a {
+    if b.check(files) returns from_b { from_a == from_b }
+  }
+
+  report.only_home_matters(a.world, b.world, player)
 }

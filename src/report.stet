@@ -22,10 +22,42 @@ pub data Report {
 pub data BoatOrders { boat: Size, waiting: Instructions }
 
 pub fn report_for(world: World, player: Size) -> Report {
-  // All of its news has reached the player's home.
-  claim every news in result.news { world.homes[player].about(news.subject()) == news }
+  claim result.tells_home(world, player)
 
   write_report(world.chart, player, world.day, world.homes[player], own_orders(world, player))
+}
+
+// Whether a report has the news and the orders that are at the player's home: all, and no others.
+pub spec fn Report.tells_home(self, world: World, player: Int) -> Bool {
+  @chart == world.chart
+    and @player == player
+    and @day == world.day
+    and @next_turn == world.day / 7 + 1
+    and world.homes.get(player) is some(home)
+    and @has_news_of(home)
+    and are_own_orders(@orders, world, player)
+}
+
+spec fn Report.has_news_of(self, home: Logbook) -> Bool {
+  (every news in @news { home.about(news.subject()) == news })
+    and (every port in 0..@chart.ports.size {
+      if home.about(:market(port)) is some(news) { @news.has(news) }
+    })
+    and every boat in 0..@chart.boats.size {
+      if home.about(:boat(boat)) is some(news) { @news.has(news) }
+    }
+}
+
+spec fn are_own_orders(orders: [BoatOrders], world: World, player: Int) -> Bool {
+  (every shown in orders {
+    world.chart.boats.get(shown.boat)?.owner == player
+      and world.instructions.get(shown.boat) == shown.waiting
+  })
+    and every boat, listed in world.chart.boats {
+      if listed.owner == player {
+        any shown in orders { shown.boat == boat }
+      }
+    }
 }
 
 // This isn't given the world, so it can't let anything slip.
@@ -36,11 +68,19 @@ fn write_report(
   home: Logbook,
   orders: [BoatOrders],
 ) -> Report {
+  claim result.has_news_of(home)
+
   subjects = List.filled_by(chart.ports.size, port => Subject.market(port))
     + List.filled_by(chart.boats.size, boat => Subject.boat(boat))
 
   var news = List<News>()
-  for subject in subjects {
+  prove every port in 0..chart.ports.size { subjects[port] == :market(port) }
+  prove every boat in 0..chart.boats.size { subjects[chart.ports.size + boat] == :boat(boat) }
+  for at, subject in subjects {
+    invariant every i in 0..at {
+      if home.about(subjects[i]) is some(latest) { news.has(latest) }
+    }
+
     if home.about(subject) is some(latest) { news.push(latest) }
   }
 
@@ -49,25 +89,43 @@ fn write_report(
 
 fn own_orders(world: World, player: Size) -> List<BoatOrders> {
   // Only what's at home is shown, and never a rival's orders.
-  claim every shown in result { world.chart.boats[shown.boat].owner == player }
-  claim every shown in result { world.instructions.get(shown.boat) == shown.waiting }
+  claim are_own_orders(result, world, player)
 
-  var orders = List<BoatOrders>()
-  for boat, listed in world.chart.boats {
-    if listed.owner == player {
-      orders.push(BoatOrders { boat, waiting: world.instructions[boat] })
-    }
+  boats_of(world.chart, player).map(boat => BoatOrders { boat, waiting: world.instructions[boat] })
+}
+
+fn boats_of(chart: Chart, player: Size) -> List<Size> {
+  claim every boat in result { chart.boats.get(boat)?.owner == player }
+  claim every boat, listed in chart.boats {
+    if listed.owner == player { result.has(boat) }
   }
 
-  orders
+  var boats = List<Size>()
+  for boat, listed in chart.boats {
+    if listed.owner == player { boats.push(boat) }
+  }
+
+  boats
+}
+
+// Whether two worlds have the same chart and date, and the same news and orders at a player's home.
+pub spec fn have_same_home(a: World, b: World, player: Int) -> Bool {
+  identical(a.chart, b.chart)
+    and a.day == b.day
+    and identical(a.homes.get(player), b.homes.get(player))
+    and every boat, listed in a.chart.boats {
+      if listed.owner == player { a.instructions.get(boat) == b.instructions.get(boat) }
+    }
 }
 
 // However two worlds differ away from a player's home, that player gets the same report.
 pub proof fn only_home_matters(a: World, b: World, player: Size) {
-  require identical(a.chart, b.chart), a.day == b.day
-  require player < a.homes.size, player < b.homes.size, identical(a.homes[player], b.homes[player])
-  require identical(own_orders(a, player), own_orders(b, player))
+  require have_same_home(a, b, player)
   claim if report_for(a, player) returns from_a {
     if report_for(b, player) returns from_b { from_a == from_b }
+  }
+
+  if own_orders(a, player) returns for_a {
+    if own_orders(b, player) returns for_b { prove for_a == for_b }
   }
 }
