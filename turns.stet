@@ -13,19 +13,31 @@ import ./src/world { World }
 
 // A game in progress. What's in it can only be seen through a player's report.
 pub type Game { world: World }
+  claim @world.fits_its_chart()
+
+  // Nobody knows anything sooner than a boat could have brought it.
+  claim @world.no_news_outran_the_boats()
 
 // The largest number that a file may give. A trade of `all` is one for this many crates.
 export const max_amount = market.max_amount
 
 // Starts a game from the contents of a setup file.
 export fn Game.new(setup: [u8]) -> Game fails Mistake {
-  claim if succeeds { result.world.no_news_outran_the_boats() }
+  claim if succeeds {
+    result.world.day == 0 and result.world.knows_only_what_it_sees()
+  }
 
   Game { world: World.new(read_setup(setup)) }
 }
 
 // Returns the whole game, for the keeper's file. It has every secret, so it isn't for the players.
-export fn Game.save(self) -> List<u8> { saving.save(@world) }
+export fn Game.save(self) -> List<u8> {
+  // It can always be loaded, and is then the very same game. So whatever holds of a game that stays
+  // in memory holds of one that's saved between its turns.
+  claim identical(Game.load(result), self)
+
+  saving.save(@world)
+}
 
 // Takes a game up again from what `save` returned.
 export fn Game.load(saved: [u8]) -> Game fails BadSave { Game { world: saving.load(saved) } }
@@ -48,9 +60,6 @@ export fn Game.check(self, files: [List<u8>]) -> List<Verdict> {
 export fn Game.play(edit self, files: [List<u8>]) -> List<Verdict> {
   // Older news never replaces newer.
   claim @world.is_as_fresh_as(old @world)
-
-  // Nobody knows anything sooner than a boat could have brought it.
-  claim if (old @world).no_news_outran_the_boats() { @world.no_news_outran_the_boats() }
 
   claim result == (old self).check(files)
 

@@ -42,4 +42,18 @@ pub spec fn Chart.is_players_home(self, player: Int, league: Int) -> Bool {
 }
 
 // No boat sails past the last port.
-pub fn Chart.last_league(self) -> Size { @ports.map(port => port.league).max() else 0 }
+pub fn Chart.last_league(self) -> Size {
+  claim every league: Size { (league <= result) == @reaches(league) }
+
+  @ports.map(port => port.league).max() else 0
+}
+
+pub spec fn Chart.reaches(self, league: Int) -> Bool {
+  league <= 0 or any port in @ports { league <= port.league }
+}
+
+// Whether every home is a port, and every owner a player.
+pub spec fn Chart.is_whole(self) -> Bool {
+  (every player in @players { player.home < @ports.size })
+    and every boat in @boats { boat.owner < @players.size }
+}

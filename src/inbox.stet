@@ -18,6 +18,9 @@ pub fn orders_by_player(files: [List<u8>], chart: Chart, turn: Size) -> List<Ord
   claim result.size == chart.players.size
   claim readable(files, chart, turn) returns _
   claim every player, orders in result { orders == choose(readable(files, chart, turn), player) }
+  claim every given in result {
+    if given is some(orders) { orders.is_on_chart(chart) }
+  }
 
   handed_in = readable(files, chart, turn)
   List.filled_by(chart.players.size, player => choose(handed_in, player))

@@ -39,7 +39,13 @@ pub fn Logbook.new() -> Logbook {
 
 pub fn Logbook.about(self, subject: Subject) -> read News? { @latest.get(subject) }
 
-pub fn Logbook.all(self, test: fn(News) -> Bool) -> Bool { @latest.all((_, news) => test(news)) }
+pub fn Logbook.all(self, test: fn(News) -> Bool) -> Bool {
+  claim result == every subject: Subject {
+    if @about(subject) is some(news) { test(news) }
+  }
+
+  @latest.all((_, news) => test(news))
+}
 
 // The date of the latest news on a subject, or a day before the game began if there's none.
 pub spec fn Logbook.date_of(self, subject: Subject) -> Int {

@@ -16,6 +16,17 @@ pub data Route { kind: Kind, boat: Size, calls: List<Call> = [] }
 
 pub data Orders { player: Size, revision: Int, routes: List<Route> }
 
+// Whether every port and good that's named is one of the chart's.
+pub spec fn Orders.is_on_chart(self, chart: Chart) -> Bool {
+  every route in @routes { are_on_chart(route.calls, chart) }
+}
+
+pub spec fn are_on_chart(calls: [Call], chart: Chart) -> Bool {
+  every call in calls {
+    call.port < chart.ports.size and every trade in call.trades { trade.good < chart.goods.size }
+  }
+}
+
 pub fn read_orders(file: [u8], chart: Chart, turn: Size) -> Orders fails Mistake {
   // No file, however damaged, can stop a turn.
   claim never panics
@@ -23,6 +34,17 @@ pub fn read_orders(file: [u8], chart: Chart, turn: Size) -> Orders fails Mistake
   // Nobody gives orders to another player's boat.
   claim if succeeds {
     every route in result.routes { chart.boats.get(route.boat)?.owner == result.player }
+  }
+
+  claim if succeeds { result.is_on_chart(chart) }
+
+  // A boat has one voyage at most, and one set of standing orders.
+  claim if succeeds {
+    every i, route in result.routes {
+      every earlier in result.routes[..i] {
+        earlier.boat != route.boat or earlier.kind != route.kind
+      }
+    }
   }
 
   lines = read_lines(file)

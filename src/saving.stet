@@ -3,9 +3,9 @@
 import bytes
 import crc { crc32 }
 import ./chart { Chart }
-import ./news { News }
-import ./orders { Call }
-import ./world { World }
+import ./news { Logbook, News }
+import ./orders { Call, are_on_chart }
+import ./world { World, is_in_reach }
 
 pub type BadSave = not_a_game | damaged
 
@@ -13,25 +13,46 @@ const mark = "Turns Carried by Hand\n"
 const checksum_size = 4
 
 pub fn save(world: World) -> List<u8> {
-  var saved = concat([mark, bytes.encode(world)])
+  // What's loaded is just what was saved, and a sound world is never refused.
+  claim if load(result) returns loaded { identical(loaded, world) }
+  claim if world.fits_its_chart() and world.no_news_outran_the_boats() { load(result) succeeds }
+
+  proof maps_go_by_entries()
+  encoded = bytes.encode(world)
+  var saved = concat([mark, encoded])
+  spec marked = saved
   saved.put_le32(crc32(0, saved))
+  prove saved[..saved.size - checksum_size] == marked
+  prove saved[mark.size..saved.size - checksum_size] == encoded
+  prove saved.starts_with(mark)
+  prove saved.le32(saved.size - checksum_size) == crc32(0, marked)
+  prove identical(decode(saved), world)
   saved
 }
 
 pub fn load(saved: [u8]) -> World fails BadSave {
+  claim if succeeds {
+    result.fits_its_chart() and result.no_news_outran_the_boats()
+  }
+
+  world = decode(saved)
+  if not fits_its_chart(world) or has_impossible_news(world) { fail :damaged }
+  world
+}
+
+fn decode(saved: [u8]) -> World fails BadSave {
   if not saved.starts_with(mark) { fail :not_a_game }
 
   end = saved.size - checksum_size
   if end < mark.size or saved.le32(end) != crc32(0, saved[..end]) { fail :damaged }
-
-  world = bytes.try_decode<World>(saved[mark.size..end]) else fail :damaged
-  if not fits_its_chart(world) { fail :damaged }
-  world
+  bytes.try_decode<World>(saved[mark.size..end]) else fail :damaged
 }
 
 // The caller indexes the chart with a report's numbers, so even a file with a good checksum mustn't
 // bring in one that's out of range.
 fn fits_its_chart(world: World) -> Bool {
+  claim result == world.fits_its_chart()
+
   chart = world.chart
   sizes_by_boat = [
     world.instructions.size,
@@ -53,16 +74,27 @@ fn fits_its_chart(world: World) -> Bool {
     and world.instructions.all(
       left => calls_fit(left.voyage, chart) and calls_fit(left.standing, chart)
     )
-    and (world.logbooks + world.homes).all(logbook => logbook.all(news => news_fits(news, world)))
+    and world.logbooks.all(logbook => logbook_fits(logbook, world))
+    and world.homes.all(home => logbook_fits(home, world))
 }
 
 fn calls_fit(calls: [Call], chart: Chart) -> Bool {
+  claim result == are_on_chart(calls, chart)
+
   calls.all(
     call => call.port < chart.ports.size and call.trades.all(trade => trade.good < chart.goods.size)
   )
 }
 
+fn logbook_fits(logbook: Logbook, world: World) -> Bool {
+  claim result == world.fits_logbook(logbook)
+
+  logbook.all(news => news_fits(news, world))
+}
+
 fn news_fits(news: News, world: World) -> Bool {
+  claim result == world.fits_news(news)
+
   chart = world.chart
   news.day <= world.day and match news.fact {
     :market(seen) => seen.port < chart.ports.size and seen.quotes.size == chart.goods.size
@@ -70,4 +102,34 @@ fn news_fits(news: News, world: World) -> Bool {
       and seen.cargo.size == chart.goods.size
       and seen.league <= chart.last_league()
   }
+}
+
+// Whether anyone knows something sooner than a boat could have brought it. No game that's been
+// played has such news, so it's refused, and the rule holds for every game that's loaded.
+fn has_impossible_news(world: World) -> Bool {
+  require world.logbooks.size == world.courses.size
+  claim result == not world.no_news_outran_the_boats()
+
+  for boat, logbook in world.logbooks {
+    if not could_know(logbook, world.courses[boat].league, world) { return true }
+  }
+
+  for player, home in world.homes {
+    if not could_know(home, world.chart.home_league(player), world) { return true }
+  }
+
+  false
+}
+
+fn could_know(logbook: Logbook, league: Size, world: World) -> Bool {
+  claim result == is_in_reach(logbook, league, world.day, world.chart)
+
+  logbook.all(news => {
+    days = world.day - news.day
+    match news.fact {
+      :boat(seen) => (league - seen.league).abs() <= days
+      :market(seen) =>
+        world.chart.ports.get(seen.port) is some(port) and (league - port.league).abs() <= days
+    }
+  })
 }

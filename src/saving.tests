@@ -48,3 +48,20 @@ test "a world that doesn't fit its chart is refused, even with a good checksum" 
 
   expect load(save(world)) fails :damaged
 }
+
+test "news that outran the boats is refused, even with a good checksum" {
+  var world = under_way()
+  (day, is_possible) = each((0, true), (1, false))
+
+  // It's day 7. Paloma is at league 7, and Ana's home is at league 0.
+  (is_aboard, league) = each((true, 0), (false, 7))
+  seen = News { day, fact: :boat(BoatNews { boat: 2, league, coins: 0, cargo: [0, 0] }) }
+  edit logbook = if is_aboard { world.logbooks[0] } else { world.homes[0] }
+  logbook.note(seen)
+
+  if is_possible {
+    expect load(save(world)) == world
+  } else {
+    expect load(save(world)) fails :damaged
+  }
+}

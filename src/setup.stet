@@ -12,7 +12,15 @@ pub data Setup {
   purses: List<Amount> = [],
 }
 
+pub spec fn Setup.is_whole(self) -> Bool {
+  @chart.is_whole()
+    and @markets.size == @chart.ports.size
+    and every stalls in @markets { stalls.size == @chart.goods.size }
+}
+
 pub fn read_setup(file: [u8]) -> Setup fails Mistake {
+  claim if succeeds { result.is_whole() }
+
   lines = read_lines(file)
 
   // The last line is `end`, which none of these match, so each that passes has another after it.

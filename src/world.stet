@@ -1,6 +1,6 @@
 // The whole truth of a game, which no player sees, and the order of events in a day.
 
-part claims/locality, claims/secrecy, claims/voyages
+part claims/fitting, claims/locality, claims/secrecy, claims/voyages
 
 import bytes { Bytes }
 import ./chart { Chart }
@@ -9,7 +9,7 @@ import ./luck { Luck }
 import ./market { Hold, Stall, Swing }
 import ./meetings { spread, was_told }
 import ./news { BoatNews, Logbook, MarketNews, News, Subject }
-import ./orders { Orders }
+import ./orders { Orders, are_on_chart }
 import ./sailing { Course, Instructions }
 import ./setup { Setup }
 
@@ -35,6 +35,7 @@ pub World is Bytes
 
 pub fn World.new(setup: Setup) -> World {
   claim result.no_news_outran_the_boats()
+  claim if setup.is_whole() { result.fits_its_chart() }
   claim result.day == 0 and result.knows_only_what_it_sees()
 
   chart = setup.chart
@@ -66,6 +67,11 @@ pub fn World.play_turn(edit self, orders: [Orders?]) {
   claim @is_as_fresh_as(old self)
   claim if (old self).no_news_outran_the_boats() { @no_news_outran_the_boats() }
   claim @is_turn_after(old self, orders)
+  claim if (old self).fits_its_chart() and every given in orders {
+    if given is some(theirs) { theirs.is_on_chart(@chart) }
+  } {
+    @fits_its_chart()
+  }
 
   sailing.leave_at_home(edit @instructions, orders, @chart)
   @play_week()
@@ -75,6 +81,7 @@ fn World.play_week(edit self) {
   claim @is_as_fresh_as(old self)
   claim if (old self).no_news_outran_the_boats() { @no_news_outran_the_boats() }
   claim @is_days_after(old self, 7)
+  claim if (old self).fits_its_chart() { @fits_its_chart() }
 
   for day in 0..days_in_turn {
     invariant @is_days_after(old self, day)
@@ -82,6 +89,7 @@ fn World.play_week(edit self) {
     spec eve = self
     @play_day()
     prove @is_day_after(eve)
+    proof if eve.fits_its_chart() { day_keeps_fitting(self, eve) }
   }
 }
 
@@ -121,13 +129,13 @@ pub spec fn World.no_news_outran_the_boats(self) -> Bool {
     }
 }
 
-spec fn is_in_reach(logbook: Logbook, league: Int, day: Int, chart: Chart) -> Bool {
+pub spec fn is_in_reach(logbook: Logbook, league: Int, day: Int, chart: Chart) -> Bool {
   every subject: Subject {
     if logbook.about(subject) is some(news) { could_arrive(news, league, day, chart) }
   }
 }
 
-spec fn could_arrive(news: News, league: Int, day: Int, chart: Chart) -> Bool {
+pub spec fn could_arrive(news: News, league: Int, day: Int, chart: Chart) -> Bool {
   match news.fact {
     :boat(seen) => (league - seen.league).abs() <= day - news.day
     :market(seen) =>

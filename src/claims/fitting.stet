@@ -1,0 +1,61 @@
+// Play keeps a world within its chart, so a game that's saved can always be loaded again.
+
+part of world
+
+// Whether each list has an entry for all that the chart lists, and each number is one of the
+// chart's.
+pub spec fn World.fits_its_chart(self) -> Bool { @has_fitting_state() and @has_fitting_news() }
+
+pub spec fn World.has_fitting_state(self) -> Bool {
+  boats = @chart.boats.size
+  @chart.is_whole()
+    and @instructions.size == boats
+    and @courses.size == boats
+    and @holds.size == boats
+    and @logbooks.size == boats
+    and @homes.size == @chart.players.size
+    and @markets.size == @chart.ports.size
+    and (every stalls in @markets { stalls.size == @chart.goods.size })
+    and (every hold in @holds { hold.cargo.size == @chart.goods.size })
+    and (every course in @courses {
+      @chart.reaches(course.league) and are_on_chart(course.calls, @chart)
+    })
+    and every left in @instructions {
+      are_on_chart(left.voyage, @chart) and are_on_chart(left.standing, @chart)
+    }
+}
+
+pub spec fn World.has_fitting_news(self) -> Bool {
+  (every logbook in @logbooks { @fits_logbook(logbook) })
+    and every home in @homes { @fits_logbook(home) }
+}
+
+pub spec fn World.fits_logbook(self, logbook: Logbook) -> Bool {
+  every subject: Subject {
+    if logbook.about(subject) is some(news) { @fits_news(news) }
+  }
+}
+
+pub spec fn World.fits_news(self, news: News) -> Bool {
+  news.day <= @day and match news.fact {
+    :market(seen) => seen.port < @chart.ports.size and seen.quotes.size == @chart.goods.size
+    :boat(seen) => seen.boat < @chart.boats.size
+      and seen.cargo.size == @chart.goods.size
+      and @chart.reaches(seen.league)
+  }
+}
+
+proof fn day_keeps_fitting(dusk: World, eve: World) {
+  require dusk.is_day_after(eve), eve.fits_its_chart()
+  claim dusk.fits_its_chart()
+
+  prove dusk.chart == eve.chart and dusk.day == eve.day + 1
+  prove dusk.has_obeyed_orders(eve) and dusk.has_odds_of(eve)
+  prove dusk.boats_learned_fairly(eve) and dusk.homes_heard_only_boats(eve.homes)
+  prove dusk.holds.size == eve.holds.size
+  prove every boat in 0..dusk.courses.size { dusk.holds[boat].cargo.size == dusk.chart.goods.size }
+  prove every boat in 0..dusk.courses.size { dusk.chart.reaches(dusk.courses[boat].league) }
+  prove every boat in 0..dusk.courses.size { are_on_chart(dusk.courses[boat].calls, dusk.chart) }
+  prove dusk.has_fitting_state()
+  prove every logbook in dusk.logbooks { dusk.fits_logbook(logbook) }
+}
