@@ -113,6 +113,4 @@ pub proof fn nothing_else_shows(a: Game, b: Game, player: Size, files: [List<u8>
   claim if a.check(files) returns from_a {
     if b.check(files) returns from_b { from_a == from_b }
   }
-
-  report.only_home_matters(a.world, b.world, player)
 }

@@ -181,12 +181,7 @@ pub fn trade(edit stalls: [Stall], edit holds: [Hold], take traders: List<Trader
     }
 
     is_busy = false
-    for at, edit trader in traders {
-      invariant is_busy or every i in 0..at {
-        traders[i].boat < holds.size
-          and not holds[traders[i].boat].can_deal_any(stalls, traders[i].trades)
-      }
-
+    for edit trader in traders {
       invariant are_part_way(traders, holds, ordered, old holds)
 
       if deal_next(edit stalls, edit holds[trader.boat], edit trader.trades) { is_busy = true }

@@ -74,8 +74,6 @@ fn write_report(
     + List.filled_by(chart.boats.size, boat => Subject.boat(boat))
 
   var news = List<News>()
-  prove every port in 0..chart.ports.size { subjects[port] == :market(port) }
-  prove every boat in 0..chart.boats.size { subjects[chart.ports.size + boat] == :boat(boat) }
   for at, subject in subjects {
     invariant every i in 0..at {
       if home.about(subjects[i]) is some(latest) { news.has(latest) }
@@ -123,9 +121,5 @@ pub proof fn only_home_matters(a: World, b: World, player: Size) {
   require have_same_home(a, b, player)
   claim if report_for(a, player) returns from_a {
     if report_for(b, player) returns from_b { from_a == from_b }
-  }
-
-  if own_orders(a, player) returns for_a {
-    if own_orders(b, player) returns for_b { prove for_a == for_b }
   }
 }

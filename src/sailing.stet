@@ -61,9 +61,7 @@ spec fn calls_given(routes: [Route], kind: Kind, boat: Int, otherwise: [Call]) -
 fn Instructions.update(edit self, orders: Orders, boat: Size) {
   claim @is_update_of(old self, orders.routes, boat)
 
-  for at, route in orders.routes {
-    invariant @is_update_of(old self, orders.routes[..at], boat)
-
+  for route in orders.routes {
     if route.boat != boat { continue }
     match route.kind {
       :voyage => @voyage = route.calls

@@ -88,7 +88,6 @@ fn World.play_week(edit self) {
 
     spec eve = self
     @play_day()
-    prove @is_day_after(eve)
     proof if eve.fits_its_chart() { day_keeps_fitting(self, eve) }
   }
 }
@@ -265,8 +264,6 @@ fn World.queue_at(self, port: Size) -> List<Size> {
 
   var queue = List<Size>()
   for boat, course in @courses {
-    invariant queue == @queue_among(boat, port)
-
     if course.port_reached(@chart) == port { queue.push(boat) }
   }
 
@@ -339,11 +336,8 @@ fn World.write_logbooks(edit self) {
   claim every boat in 0..@courses.size { @has_written_up(boat) }
 
   for boat in 0..@courses.size {
-    invariant every done in 0..boat { @has_written_up(done) }
-
     seen = @seen_from(boat)
     for at, news in seen {
-      invariant every done in 0..boat { @has_written_up(done) }
       invariant every i in 0..at {
         boat < @logbooks.size and @logbooks[boat].date_of(seen[i].subject()) >= @day
       }

@@ -127,7 +127,6 @@ pub proof fn only_the_place_matters(a: World, b: World, league: Int) {
 
   if a.next_day() returns after_a {
     if b.next_day() returns after_b {
-      dawns_are_alike(a, b, league)
       work_is_alike(a.next_dawn(), b.next_dawn(), after_a, after_b, league)
     }
   }
@@ -140,13 +139,6 @@ spec fn World.ends_alike(self, other: World, start: World, league: Int) -> Bool 
     and every boat, course in start.courses {
       if course.league == league { @has_boat_of(other, boat) }
     }
-}
-
-proof fn dawns_are_alike(a: World, b: World, league: Int) {
-  require a.is_alike_at(b, league)
-  claim if a.next_dawn() returns dawn_a {
-    if b.next_dawn() returns dawn_b { dawn_a.is_alike_at(dawn_b, league) }
-  }
 }
 
 proof fn work_is_alike(a: World, b: World, after_a: World, after_b: World, league: Int) {
@@ -178,7 +170,6 @@ proof fn harbors_are_alike(a: World, b: World, port: Size, league: Int) {
         prove at_a.lots == at_b.lots
         prove at_a.courses == at_b.courses
         prove at_a.holds == at_b.holds
-        prove at_a == at_b
       }
     }
   }

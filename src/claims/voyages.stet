@@ -95,8 +95,6 @@ proof fn ports_keep_their_rules(dusk: World, dawn: World, port: Size) {
     dusk.courses.get(boat) == after.courses[place] and dusk.holds.get(boat) == after.holds[place]
   }
 
-  prove queue.count(boat => dusk.days_waited(boat) == 0)
-    == after.courses.count(course => course.days_waited == 0)
   same_crates(dusk, queue, after.holds)
   same_crates(dawn, queue, before.holds)
 }
