@@ -46,7 +46,11 @@ export fn Game.load(saved: [u8]) -> Game fails BadSave { Game { world: saving.lo
 export fn Game.chart(self) -> Chart { @world.chart }
 
 // The turn that `play` will resolve next, counting from 1.
-export fn Game.turn(self) -> Size { @world.turn() }
+export fn Game.turn(self) -> Size {
+  claim result == @world.day / 7 + 1
+
+  @world.turn()
+}
 
 // Says what `play` would do with each order file, and changes nothing.
 export fn Game.check(self, files: [List<u8>]) -> List<Verdict> {

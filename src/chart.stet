@@ -28,10 +28,18 @@ pub fn Chart.find_player(self, name: Str) -> Int? {
   @players.find_where(player => player.name == name)
 }
 
-pub fn Chart.home_league(self, player: Size) -> Size { @ports[@players[player].home].league }
+pub fn Chart.home_league(self, player: Size) -> Size {
+  claim @is_players_home(player, result)
+
+  @ports[@players[player].home].league
+}
 
 // The league of a boat's home port.
-pub fn Chart.home_of(self, boat: Size) -> Size { @home_league(@boats[boat].owner) }
+pub fn Chart.home_of(self, boat: Size) -> Size {
+  claim @is_home_of(boat, result)
+
+  @home_league(@boats[boat].owner)
+}
 
 pub spec fn Chart.is_home_of(self, boat: Int, league: Int) -> Bool {
   @boats.get(boat) is some(listed) and @is_players_home(listed.owner, league)

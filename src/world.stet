@@ -208,7 +208,11 @@ spec fn World.homes_heard_only_boats(self, earlier: [Logbook]) -> Bool {
   }
 }
 
-fn World.leagues(self) -> List<Size> { @courses.map(course => course.league) }
+fn World.leagues(self) -> List<Size> {
+  claim result.size == @courses.size and every boat, league in result { @lies_at(boat, league) }
+
+  @courses.map(course => course.league)
+}
 
 // The boats that are free at home take up their orders.
 fn World.begin_day(edit self) {
