@@ -12,12 +12,15 @@ SPEC.md leaves these open. Each says what the library does today.
 
 ## Rules that must always hold
 1. The order in which our files arrive never changes the result, and nor does a second copy of one.
-2. My report never tells me a fact that no boat has carried to my home port, even about my own boats.
+2. My report never tells me a fact that no boat has carried to my home port, even about my own boats. Nor does a price, a stock or a draw give away what happened somewhere else.
 3. Older news never replaces newer, aboard or at home.
 4. If I miss a turn, my boats follow their standing orders. No other player's orders can move my boats.
 5. A port never berths more boats than it has berths, and no boat that has waited less gets in ahead of mine.
 6. Trading never makes or loses a crate, overfills my hold, spends coins that I lack, or breaks my price limit.
 7. A file that's cut short before its `end`, or has a line that can't be read as an order of mine, is refused whole, and none of it is obeyed. Damage that leaves good orders isn't caught: the file is obeyed as it reads.
+8. Every piece of news was true on its date.
+9. If my file is accepted, its orders are the ones that wait for my boats.
+10. A game that's saved can be loaded, and is the same game.
 
 ## Other rules
 - Names match exactly, with their capitals and accents. No two boats share a name, even in different fleets, and no two ports share a league.

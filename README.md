@@ -85,15 +85,33 @@ out/turns.h describes each type, and [hosts/c/club.c](hosts/c/club.c) uses every
 Free each result with its `turns_drop_…` function. Ports, goods, players and boats are numbered by their places in the chart.
 
 ## What's proved
+These hold for every call that returns. The rules for a day are claimed of `World.play_day`, in the terms of [src/claims/](src/claims/). `Game.play` is proved to leave the accepted orders at home, play seven such days, and do nothing else.
+
 - **Arrival order.** Playing the same files in any order, or with second copies, leaves exactly the same game.
-- **Secrecy.** A report depends only on the chart, the date, and the news and orders that are at the player's home. Each day, a home learns only what's in the logbook of a boat that lies in its port. From a new game on, no boat or home knows anything sooner than a boat could have brought it.
+- **Verdicts.** `check` and `play` give the same verdicts. Each is the right one for the revisions among that player's readable files, and none depends on any news. A player's waiting orders change just as their accepted file says, or not at all if they have none. So nothing of a refused file is obeyed.
+- **Sailing.** Each morning, a boat that's free at home takes its waiting voyage, or else its standing orders. It then sails a league toward its next call or its home, or waits for a berth, or makes the call. Other players can keep it waiting and trade against it, but can't send it anywhere.
+- **Berths.** Of the boats that are at a port for a call, as many get in as there are berths, and none gets in ahead of one that has waited longer. A wait grows by one each day, and ends at the berth.
+- **Trade.** A boat's cargo and coins change only at a berth, by no more crates than its call orders, at the quoted prices and within its limits and its purse. It goes on until no more can be done. No hold is ever overfull. A port's stock changes only by the crates that boats take or leave, and then by its town's draw, as far as the warehouse allows.
+- **Reports.** A report has all the news that's at the player's home, their own waiting orders, the chart and the date. It depends on nothing else. Those orders change during a turn only when their boat is at home to take them.
+- **News travels only aboard.** Each day, a boat learns only what it sees that evening, or hears word for word from a boat that it crosses or lies with. A home learns only what's in the logbook of a boat that lies in its port. None of that is held back, and nobody knows anything sooner than a boat could have brought it.
+- **Facts carry no other news.** However two games with the same setup differ elsewhere, if a place has the same market, boats and waiting orders in both, its market and those boats end the day the same. The day's draws don't depend on anything that was played.
+- **News is true.** From a new game on, every piece of news is just what could be seen on the evening of its date.
 - **Freshness.** No turn leaves a boat or a home with older news on any subject than it had.
-- **Standing orders.** The others' files don't change a missing player's waiting orders. A boat that's free at home takes its waiting voyage, or else its standing orders. That this happens each morning, and that it then sails them, is only tested.
-- **Berths.** Of a port's queue, no more boats get in than there are berths, no berth stays empty while one waits, and none gets in ahead of one that has waited longer. Forming the queue and counting the days are only tested.
-- **Trade.** Trading at a port makes and loses no crate, and no hold is ever overfull. Each crate changes hands at the quoted price, within the order's price limit and the boat's purse. Stopping at the order's number of crates is only tested.
+- **Saving.** Every game that's saved can be loaded, and is then the same game, so all of the above holds from week to week.
 - **Order files.** Reading one never panics, and it can only give orders to the boats of the player that it names.
 
+The proofs begin with the orders and the setup as they were read, and end with the `Report` that the library returns. The one on saving takes two maps with the same entries in the same order to be the same.
+
 ## What's only tested
-Random games are compared, report by report, with a plain model of the six steps above. That's what checks prices, the even sharing of cargo, that news is true, and that all news which should arrive does. The file formats, the verdicts, saving and loading, and the C caller have example tests. Indexes and sums that aren't proved are checked at run time, and a failed check aborts the caller unless it uses `turns_TRY`.
+- **Reading files:** that the orders and the setup are what their text says, and that a file is refused if it's cut short, is for another game or turn, or has a line that doesn't fit. Damage that leaves good orders isn't caught at all (see Files).
+- **Starting a game** with the setup's stocks, purses and places.
+- **The price of each crate,** beyond its lying in the stall's range.
+- **Who goes first:** that the draw settles ties for a berth, that the draws are fair, that cargo is shared evenly, and that a call's trades are tried in their order.
+- **The order of a report's lists,** refusing a save whose bytes were damaged, and the C caller, including what it draws.
+
+Random games are also compared, verdict by verdict and report by report, with a plain model of the rules, and saved and loaded between turns. They have revisions, copies, conflicts and spoiled files, ports in any order, goods that a port lacks, and trades of `all`.
+
+## What's checked at run time
+`load` refuses a save that doesn't fit its chart, or has news that outran the boats. It can't tell whether a forged save's news is true. Indexes and sums that aren't proved are checked as they run, and a failed check aborts the caller unless it uses `turns_TRY`.
 
 A turn with 100 players, 400 boats and 40 ports takes about a second and 110 MB.
