@@ -29,7 +29,7 @@ pub fn Chart.find_player(self, name: Str) -> Int? {
 }
 
 pub fn Chart.home_league(self, player: Size) -> Size {
-  claim @is_players_home(player, result)
+  claim result == @league_of_home(player)
 
   @ports[@players[player].home].league
 }
@@ -42,11 +42,13 @@ pub fn Chart.home_of(self, boat: Size) -> Size {
 }
 
 pub spec fn Chart.is_home_of(self, boat: Int, league: Int) -> Bool {
-  @boats.get(boat) is some(listed) and @is_players_home(listed.owner, league)
+  @boats.get(boat) is some(listed) and @league_of_home(listed.owner) == league
 }
 
-pub spec fn Chart.is_players_home(self, player: Int, league: Int) -> Bool {
-  @players.get(player) is some(listed) and @ports.get(listed.home)?.league == league
+// It's -1 for a player or a port that the chart lacks.
+pub spec fn Chart.league_of_home(self, player: Int) -> Int {
+  listed = @players.get(player) else return -1
+  @ports.get(listed.home)?.league else -1
 }
 
 // No boat sails past the last port.

@@ -107,7 +107,7 @@ fn news_fits(news: News, world: World) -> Bool {
 // Whether anyone knows something sooner than a boat could have brought it. No game that's been
 // played has such news, so it's refused, and the rule holds for every game that's loaded.
 fn has_impossible_news(world: World) -> Bool {
-  require world.logbooks.size == world.courses.size
+  proved require world.fits_its_chart()
   claim result == not world.no_news_outran_the_boats()
 
   for boat, logbook in world.logbooks {

@@ -124,7 +124,7 @@ pub spec fn World.no_news_outran_the_boats(self) -> Bool {
       is_in_reach(@logbooks[boat], @courses[boat].league, @day, @chart)
     })
     and every player in 0..@homes.size {
-      is_in_reach(@homes[player], @chart.home_league(player), @day, @chart)
+      is_in_reach(@homes[player], @chart.league_of_home(player), @day, @chart)
     }
 }
 
@@ -203,7 +203,7 @@ spec fn World.homes_heard_only_boats(self, earlier: [Logbook]) -> Bool {
   earlier.size == @homes.size and every player in 0..@homes.size {
     every subject: Subject {
       @homes[player].about(subject) == earlier[player].about(subject)
-        or was_told(@homes[player], subject, @chart.home_league(player), @logbooks, @leagues())
+        or was_told(@homes[player], subject, @chart.league_of_home(player), @logbooks, @leagues())
     }
   }
 }
@@ -252,6 +252,9 @@ fn World.sail_and_trade(edit self) {
   harbors = List.filled_by(@markets.size, port => @harbor(port, drawn).at_dusk())
   @markets = harbors.map(harbor => harbor.stalls)
   for boat, edit course in @courses {
+    // Without this, the proof takes a long search.
+    invariant every done in 0..boat { @has_boat_worked_from(dawn, done) }
+
     if course.port_reached(@chart) is some(port) {
       place = queues[port].find(boat) else panic("a boat that's at its call is in the queue")
       course = harbors[port].courses[place]
