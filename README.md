@@ -91,7 +91,7 @@ These hold for every call that returns. The rules for a day are claimed of `Worl
 - **Verdicts.** `check` and `play` give the same verdicts. Each is the right one for the revisions among that player's readable files, and none depends on any news. A player's waiting orders change just as their accepted file says, or not at all if they have none. So nothing of a refused file is obeyed.
 - **Sailing.** Each morning, a boat that's free at home takes its waiting voyage, or else its standing orders. It then sails a league toward its next call or its home, or waits for a berth, or makes the call. Other players can keep it waiting and trade against it, but can't send it anywhere.
 - **Berths.** Of the boats that are at a port for a call, as many get in as there are berths, and none gets in ahead of one that has waited longer. A wait grows by one each day, and ends at the berth.
-- **Trade.** A boat's cargo and coins change only at a berth, by no more crates than its call orders, at the quoted prices and within its limits and its purse. It goes on until no more can be done. No hold is ever overfull. A port's stock changes only by the crates that boats take or leave, and then by its town's draw, as far as the warehouse allows.
+- **Trade.** A boat's cargo and coins change only at a berth, by no more crates than its call orders, and never for worse than its limits. It goes on until no more can be done. Each deal of a crate is at the quoted price and within the boat's purse. No hold is ever overfull. A port's stock changes only by the crates that boats take or leave, and then by its town's draw, as far as the warehouse allows.
 - **Reports.** A report has all the news that's at the player's home, their own waiting orders, the chart and the date. It depends on nothing else. Those orders change during a turn only when their boat is at home to take them.
 - **News travels only aboard.** Each day, a boat learns only what it sees that evening, or hears word for word from a boat that it crosses or lies with. A home learns only what's in the logbook of a boat that lies in its port. None of that is held back, and nobody knows anything sooner than a boat could have brought it.
 - **Facts carry no other news.** However two games with the same setup differ elsewhere, if a place has the same market, boats and waiting orders in both, its market and those boats end the day the same. The day's draws don't depend on anything that was played.
@@ -105,7 +105,7 @@ The proofs begin with the orders and the setup as they were read, and end with t
 ## What's only tested
 - **Reading files:** that the orders and the setup are what their text says, and that a file is refused if it's cut short, is for another game or turn, or has a line that doesn't fit. Damage that leaves good orders isn't caught at all (see Files).
 - **Starting a game** with the setup's stocks, purses and places.
-- **The price of each crate,** beyond its lying in the stall's range.
+- **The prices that a port quotes,** and that nothing but its deals adds to a boat's coins.
 - **Who goes first:** that the draw settles ties for a berth, that the draws are fair, that cargo is shared evenly, and that a call's trades are tried in their order.
 - **The order of a report's lists,** refusing a save whose bytes were damaged, and the C caller, including what it draws.
 
