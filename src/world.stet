@@ -175,6 +175,8 @@ fn World.play_day(edit self) {
   at_dawn = @leagues()
   @sail_and_trade()
   @meet_at_sea(at_dawn)
+
+  // No boat moves more than a league, so those in one place at noon are side by side or crossing.
   prove every a in 0..@courses.size {
     every b in 0..@courses.size {
       (at_dawn[a] + @courses[a].league == at_dawn[b] + @courses[b].league)
