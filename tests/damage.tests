@@ -1,6 +1,7 @@
 // Shows what damage to an order file is caught, and what isn't. README.md gives these figures. A
 // file has no checksum, since players type it.
 
+import /src/lines { Mistake }
 import /src/orders { read_orders }
 import /turns { Game }
 
@@ -45,4 +46,22 @@ test "a file that has lost a whole line may be obeyed without it" {
   var game = Game.new(norte)
   expect game.play([ana_1.replace("    sell all sugar at 10\n", "")]) == [:accepted(0)]
   expect game.report(0)?.orders.get(1)?.waiting.standing.map(call => call.trades.size) == [1, 0]
+}
+
+test "a comment can't swallow the line after a lone carriage return" {
+  file = ana_1.replace("otherwise.\n", "otherwise.\r")
+  expect Game.new(norte).check([file]) == [:refused(Mistake { line: 12, problem: :not_text })]
+}
+
+test "a comment can't swallow a voyage that was wiped to zeros" {
+  var file = copy ana_1
+  from = file.find_bytes("Once") else panic("it's in the first comment")
+  to = file.find_bytes("otherwise") else panic("it's in the second")
+  for at in from..to { file[at] = 0 }
+  expect Game.new(norte).check([file]) == [:refused(Mistake { line: 5, problem: :not_text })]
+}
+
+test "a setup's line of goods can't swallow the port after a lone carriage return" {
+  setup = norte.replace("coffee tobacco\n", "coffee tobacco\rport Mariel league 20 berths 2\n")
+  expect Game.new(setup) fails Mistake { line: 4, problem: :not_text }
 }
