@@ -3,6 +3,7 @@
 
 import /src/lines { Mistake }
 import /src/orders { read_orders }
+import /src/setup { read_setup }
 import /turns { Game }
 
 const norte: [u8] = embed "../examples/norte/setup.txt"
@@ -64,4 +65,51 @@ test "a comment can't swallow a voyage that was wiped to zeros" {
 test "a setup's line of goods can't swallow the port after a lone carriage return" {
   setup = norte.replace("coffee tobacco\n", "coffee tobacco\rport Mariel league 20 berths 2\n")
   expect Game.new(setup) fails Mistake { line: 4, problem: :not_text }
+}
+
+// A stick gives back zeros for what was never written, and 0xff for what was erased.
+test "a file is refused if any stretch of it was wiped" {
+  set_time_limit(120s)
+
+  chart = Game.new(norte).chart()
+  blank: u8 = each(0, 0xff)
+  for from in 0..ana_1.size {
+    var wiped = copy ana_1
+    for at in from..ana_1.size {
+      wiped[at] = blank
+      expect read_orders(wiped, chart, 1) fails Mistake { .. }
+    }
+  }
+}
+
+// The file with another ending for one of its lines, for each line in turn.
+fn with_one_ending(file: [u8], ending: Str) -> List<List<u8>> {
+  var files = List<List<u8>>()
+  for at, byte in file {
+    if byte == '\n' { files.push(concat([file[..at], ending, file[at + 1..]])) }
+  }
+
+  files
+}
+
+// These are all the line breaks that Unicode has besides a line feed, with or without a return.
+test "whatever an editor shows as a line break, the file is read as it looks or is refused" {
+  ending = each("\r", "\u{b}", "\u{c}", "\u{85}", "\u{2028}", "\u{2029}")
+  chart = Game.new(norte).chart()
+  for file in with_one_ending(ana_1, ending) {
+    obeyed = read_orders(file, chart, 1) catch _ { continue }
+    expect obeyed == read_orders(ana_1, chart, 1)
+  }
+
+  // With no blank lines, each line has words after it that it could swallow.
+  for file in with_one_ending(norte.replace("\n\n", "\n"), ending) {
+    setup = read_setup(file) catch _ { continue }
+    expect setup == read_setup(norte)
+  }
+}
+
+test "a line feed ends a line, whatever returns a copy has put beside it" {
+  chart = Game.new(norte).chart()
+  file = ana_1.replace("\n", each("\r\n", "\r\r\n", "\n\r"))
+  expect read_orders(file, chart, 1) == read_orders(ana_1, chart, 1)
 }
