@@ -17,13 +17,14 @@ SPEC.md leaves these open. Each says what the library does today.
 4. If I miss a turn, my boats follow their standing orders. No other player's orders can move my boats.
 5. A port never berths more boats than it has berths, and no boat that has waited less gets in ahead of mine.
 6. Trading never makes or loses a crate, overfills my hold, spends coins that I lack, or breaks my price limit.
-7. A file that's cut short before its `end`, or has a line that can't be read as an order of mine, is refused whole, and none of it is obeyed. Damage that leaves good orders isn't caught: the file is obeyed as it reads.
+7. A file that's cut short before its `end`, has a wiped stretch, or has a line that can't be read as an order of mine, is refused whole, and none of it is obeyed. Damage that leaves good orders isn't caught: the file is obeyed as it reads.
 8. Every piece of news was true on its date.
 9. If my file is accepted, its orders are the ones that wait for my boats.
 10. A game that's saved can be loaded, and is the same game.
 
 ## Other rules
 - Names match exactly, with their capitals and accents. No two boats share a name, even in different fleets, and no two ports share a league.
+- A line ends with a line feed, with or without carriage returns beside it. Tabs are allowed anywhere. A comment may be in an older encoding than UTF-8, but can't hold the byte 0xff, which is what an erased stick gives.
 - A refused file takes nothing from a good one. If a correction has a mistake in it, the earlier revision still counts.
 - A revision replaces the whole of the earlier file for that turn, and not just the boats that it names.
 - A boat that only passes its home port between two calls doesn't pick up new orders.

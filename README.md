@@ -36,7 +36,7 @@ Ports lie along one coast, and each boat carries its own cargo and coins. A turn
 ## Files
 Files are UTF-8 text. A name is one word, `#` starts a comment, indents don't matter, and the last line is `end`. Crates, coins, prices and leagues go up to 1,000,000.
 
-A file is refused whole, with its line, if it stops before its `end` or has a line that doesn't fit the forms below, such as an unknown word or name, a number out of range or a rival's boat. So is an order file for another game or turn. Players type these files, so they have no checksum, and **damage that leaves good orders isn't caught.** A changed digit, a lost line or a line that has become a comment is obeyed as it reads. Of the 2,536 one-bit changes to [ana-1.txt](examples/norte/ana-1.txt), 39 are accepted as different orders, and 27 of those change the game in that turn.
+A file is refused whole, with its line, if it stops before its `end` or has a line that doesn't fit the forms below, such as an unknown word or name, a number out of range or a rival's boat. So is an order file for another game or turn, and any file with a wiped stretch, a stray line break or another control character inside a line, even in a comment. Players type these files, so they have no checksum, and **damage that leaves good orders isn't caught.** A changed digit, a lost line or a line that has become a comment is obeyed as it reads. Of the 2,536 one-bit changes to [ana-1.txt](examples/norte/ana-1.txt), 34 are accepted as different orders, and 22 of those change the game in that turn.
 
 An order file:
 

@@ -61,6 +61,8 @@ pub fn read_lines(file: [u8]) -> List<Line> fails Mistake {
 
 // Words are shown on other people's screens, so none may hold a control character.
 fn words_of(raw: [u8]) -> List<Text>? {
+  if could_hide_lines(raw) { return none }
+
   text = try raw.cut('#').0.utf8()
   words: List<Text> = text.words().map(word => copy word)
   for word in words {
@@ -70,6 +72,14 @@ fn words_of(raw: [u8]) -> List<Text>? {
   }
 
   words
+}
+
+// A line break of another kind, or a stretch that was wiped to 0 or 0xff, would let one line
+// swallow the next ones. This goes for comments too, which otherwise needn't even be UTF-8.
+fn could_hide_lines(raw: [u8]) -> Bool {
+  raw.has(0xff) or raw.trim().utf8_lossy().chars.any(char => {
+    char != '\t' and char is '\u{0}'..='\u{1f}' | '\u{7f}'..='\u{9f}' | '\u{2028}' | '\u{2029}'
+  })
 }
 
 pub fn Line.mistake(self, take problem: Problem) -> Mistake { Mistake { line: @number, problem } }

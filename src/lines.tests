@@ -9,11 +9,17 @@ test "a file has to stop at its `end`" {
   expect read_lines("end\ncall Habana\nend") fails Mistake { line: 2, problem: :expected(_) }
 }
 
-test "words have to be printable UTF-8, but a comment can hold anything" {
+test "words have to be printable UTF-8, but a comment can be in an older encoding" {
   latin_1: List<u8> = ['C', 0xe1, 'r']
   expect read_lines(concat(["\n", latin_1, "\nend"])) fails Mistake { line: 2, problem: :not_text }
   expect read_lines("call \u{1b}[2J\nend") fails Mistake { line: 1, problem: :not_text }
   expect read_lines(concat(["# ", latin_1, "\nend"])).size == 1
+}
+
+test "a tab can stand between words or in a comment, but no other control character can" {
+  expect read_lines("call\tHabana\t#\tsoon\nend")[0].words == ["call", "Habana"]
+  line = each("call\rHabana", "call\u{c}Habana", "call Habana # \u{1b}[2J")
+  expect read_lines("{line}\nend") fails Mistake { line: 1, problem: :not_text }
 }
 
 test "an amount is a whole number from 0 to a million" {

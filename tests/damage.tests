@@ -40,7 +40,7 @@ test "a one-bit change is obeyed if it changes a number, or runs a comment into 
   }
 
   expect ana_1.size * 8 == 2536
-  expect in_numbers == 31 and after_comments == 8 and changed_games == 27
+  expect in_numbers == 31 and after_comments == 3 and changed_games == 22
 }
 
 test "a file that has lost a whole line may be obeyed without it" {
