@@ -33,6 +33,17 @@ test "a file with a mistake near its end isn't half obeyed" {
   expect game == without
 }
 
+test "the same orders typed again, with the boats the other way round, are no conflict" {
+  paloma = "voyage Paloma\n{buy_sugar}"
+  gaviota = "standing Gaviota\ncall Baracoa"
+  files = [file("Ana", 1, "{paloma}\n{gaviota}"), file("Ana", 1, "{gaviota}\n{paloma}")]
+
+  var game = Game.new(coast), expected = Game.new(coast)
+  expect game.play(files) == [:accepted(0), :accepted(0)]
+  _ = expected.play([files[0]])
+  expect game == expected
+}
+
 test "every order of arrival gives the same game" {
   files = [
     file("Ana", 1, "voyage Paloma\ncall Baracoa"),
