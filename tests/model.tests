@@ -26,10 +26,12 @@ data Stall {
 data Port { league: Int, berths: Int, stalls: List<Stall> }
 data Deal { is_buying: Bool, good: Int, crates: Int, limit: Int }
 data Stop { port: Int, deals: List<Deal> }
-data Route { is_voyage: Bool, boat: Int, stops: List<Stop> }
+
+// `text` has the route's lines in an order file.
+data Route { is_voyage: Bool, boat: Int, stops: List<Stop>, text: Text }
 
 // An order file. `is_sound` is false if its text has a mistake.
-data File { player: Int, revision: Int, routes: List<Route>, is_sound: Bool, text: Text }
+data File { player: Int, revision: Int, routes: Set<Route>, is_sound: Bool, text: Text }
 
 data Boat {
   owner: Int,
@@ -314,7 +316,7 @@ fn random_stall(edit rng: random.Rng, edit file: Text, good: Int) -> Stall {
   stall
 }
 
-// Makes up a route, and adds its calls to an order file.
+// Makes up a route, and adds its calls to its text.
 fn random_stops(edit rng: random.Rng, edit file: Text, model: Model) -> List<Stop> {
   var stops = List<Stop>()
   for _ in 0..rng.below(4) {
@@ -335,19 +337,32 @@ fn random_stops(edit rng: random.Rng, edit file: Text, model: Model) -> List<Sto
   stops
 }
 
-fn random_file(edit rng: random.Rng, model: Model, turn: Int, player: Int) -> File {
-  revision = rng.between(1, 3)
-  var text: Text = "game G\nturn {turn}\nplayer J{player}\n", routes = List<Route>()
-  if revision > 1 or rng.chance(0.5) { text += "revision {revision}\n" }
-
+fn random_routes(edit rng: random.Rng, model: Model, player: Int) -> Set<Route> {
+  var routes = Set<Route>()
   for number, boat in model.boats {
-    for kind in rng.sample(["voyage", "standing"], if boat.owner == player { 2 } else { 0 }) {
-      if rng.chance(0.4) { continue }
-      text += "{kind} B{number}\n"
+    for kind in ["voyage", "standing"] {
+      if boat.owner != player or rng.chance(0.4) { continue }
+      var text: Text = "{kind} B{number}\n"
       stops = random_stops(edit rng, edit text, model)
-      routes.push(Route { is_voyage: kind == "voyage", boat: number, stops })
+      routes.add(Route { is_voyage: kind == "voyage", boat: number, stops, text })
     }
   }
+
+  routes
+}
+
+// Types a file, with its routes in any order, and now and then spoils it.
+fn typed(
+  edit rng: random.Rng,
+  model: Model,
+  turn: Int,
+  player: Int,
+  revision: Int,
+  routes: Set<Route>,
+) -> File {
+  var text: Text = "game G\nturn {turn}\nplayer J{player}\n"
+  if revision > 1 or rng.chance(0.5) { text += "revision {revision}\n" }
+  for route in rng.sample(routes.keys(), routes.size) { text += route.text }
 
   text += "end"
   is_sound = rng.chance(0.8)
@@ -368,13 +383,20 @@ fn spoiled(edit rng: random.Rng, text: Str, model: Model, player: Int) -> Text {
   }
 }
 
-// Makes up a turn's files, in any order. A player may have none or several, and some come twice.
+// Makes up a turn's files, in any order. A player may have none or several, and some are copied or
+// typed again.
 fn random_files(edit rng: random.Rng, model: Model, turn: Int) -> List<File> {
   var files = List<File>()
   for player in 0..model.homes.size {
     for _ in 0..rng.below(4) {
-      file = random_file(edit rng, model, turn, player)
+      revision = rng.between(1, 3)
+      routes = random_routes(edit rng, model, player)
+      file = typed(edit rng, model, turn, player, revision, routes)
       files.push(file)
+      if rng.chance(0.2) {
+        files.push(typed(edit rng, model, turn, player, revision, routes))
+      }
+
       if rng.chance(0.2) { files.push(File { ..file, text: "# A copy\n{file.text}" }) }
     }
   }
