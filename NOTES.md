@@ -6,7 +6,7 @@ SPEC.md leaves these open. Each says what the library does today.
 - **Do orders reach a boat that is away?** No. News travels only aboard boats, so orders wait at home until the boat has finished its voyage.
 - **Does a player see their own harbor when no boat is in it?** No. "No boat has carried home" is taken strictly, so even the home port's prices are as the last boat there saw them.
 - **Can a rival's boat bring news home?** Yes. Any boat that spends the night at the port tells all that it knows. No captain lies or keeps quiet.
-- **What if one player hands in two different files for a turn?** Arrival order mustn't decide, so the higher `revision` counts. If the highest is shared by files that differ, the player counts as missing.
+- **What if one player hands in two different files for a turn?** Arrival order mustn't decide, so the higher `revision` counts. If the highest is shared by files that give different orders, the player counts as missing. Comments, and which `voyage` or `standing` comes first, make no difference.
 - **Can a file be forged or read on its way?** Yes. Order files are plain text with no signature, and whoever holds the saved game can make anyone's report. The club is trusted.
 - **How does a game end?** The club decides. There is no last turn and no score but the boats' coins.
 

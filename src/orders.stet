@@ -14,6 +14,7 @@ pub type Kind = voyage | standing
 
 pub data Route { kind: Kind, boat: Size, calls: List<Call> = [] }
 
+// The routes go by boat and then by kind, however they were typed, so the same orders are equal.
 pub data Orders { player: Size, revision: Int, routes: List<Route> }
 
 // Whether every port and good that's named is one of the chart's.
@@ -71,6 +72,7 @@ pub fn read_orders(file: [u8], chart: Chart, turn: Size) -> Orders fails Mistake
     }
   }
 
+  routes.sort_by(route => (route.boat, Int(route.kind)))
   Orders { player, revision, routes }
 }
 
