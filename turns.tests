@@ -44,6 +44,16 @@ test "the same orders typed again, with the boats the other way round, are no co
   expect game == expected
 }
 
+// Both look like "Tiburón". In the second, the accent is a character of its own.
+test "a name is the same whether its accent is stored with its letter or after it" {
+  var game = Game.new(coast)
+  expect game.play([file("Beto", 1, "voyage Tiburo\u{301}n\ncall Habana")]) == [:accepted(1)]
+  expect Game.new(coast.replace("Paloma", "Tiburo\u{301}n")) fails Mistake {
+    line: 14,
+    problem: :repeated(_),
+  }
+}
+
 test "every order of arrival gives the same game" {
   files = [
     file("Ana", 1, "voyage Paloma\ncall Baracoa"),

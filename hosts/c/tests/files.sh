@@ -49,3 +49,9 @@ expect 1 "ana-1.txt: refused, line 2: expected \`seed NUMBER\`" new ana-1.txt 2.
 [ ! -e 2.game ]
 
 expect 1 "club: Eva: no player has this name" report 1.game Eva
+
+# A player is found whether her accent is stored with its letter or after it.
+sed 's/player Ana/player Inés/' setup.txt > accent.txt
+"$CLUB" new accent.txt accent.game
+"$CLUB" report accent.game Inés > ines.txt
+expect 0 "$(cat ines.txt)" report accent.game "$(printf 'Ine\314\201s')"
