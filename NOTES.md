@@ -23,7 +23,7 @@ SPEC.md leaves these open. Each says what the library does today.
 10. A game that's saved can be loaded, and is the same game.
 
 ## Other rules
-- Names match exactly, with their capitals and accents. No two boats share a name, even in different fleets, and no two ports share a league.
+- Names match exactly, with their capitals and accents, but an accent may be stored with its letter or after it. No two boats share a name, even in different fleets, and no two ports share a league.
 - A line ends with a line feed, with or without carriage returns beside it. Tabs are allowed anywhere. A comment may be in an older encoding than UTF-8, but can't hold the byte 0xff, which is what an erased stick gives.
 - A refused file takes nothing from a good one. If a correction has a mistake in it, the earlier revision still counts.
 - A revision replaces the whole of the earlier file for that turn, and not just the boats that it names.

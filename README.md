@@ -78,6 +78,7 @@ out/turns.h describes each type, and [hosts/c/club.c](hosts/c/club.c) uses every
 | `turns_Game_check(&game, files)` | A verdict on each order file: accepted, replaced, conflicting or refused |
 | `turns_Game_play(&game, files)` | The same verdicts, having played the turn |
 | `turns_Game_report(&game, player)` | The chart, the dated news at that player's home, and their waiting orders |
+| `turns_Game_find_player(&game, name)` | The number of the player with that name |
 | `turns_Game_save(&game)`, `turns_Game_load(bytes)` | The game as bytes with a checksum, and back |
 | `turns_Game_chart(&game)`, `turns_Game_turn(&game)` | The names and places, and the next turn's number |
 | `turns_describe(&mistake)` | A mistake in English. It's also data, so a caller can word it in Spanish |

@@ -45,6 +45,9 @@ export fn Game.load(saved: [u8]) -> Game fails BadSave { Game { world: saving.lo
 // The names of everything, and where the ports lie. All the players may see this.
 export fn Game.chart(self) -> Chart { @world.chart }
 
+// The number of the player with this name, matched as in an order file, or none.
+export fn Game.find_player(self, name: [u8]) -> Int? { @world.chart.find_player(try name.utf8()) }
+
 // The turn that `play` will resolve next, counting from 1.
 export fn Game.turn(self) -> Size {
   claim result == @world.day / 7 + 1

@@ -1,6 +1,7 @@
 // What every player knows from the start, and what never changes. Goods, ports, players and boats
 // are known everywhere by their positions in these lists.
 
+import unicode
 import ./market { Amount }
 
 pub data Chart {
@@ -20,12 +21,23 @@ pub data Player { name: Text, home: Size }
 // `owner` is a player, and `capacity` is in crates.
 pub data Boat { name: Text, owner: Size, capacity: Amount }
 
-pub fn Chart.find_good(self, name: Str) -> Int? { @goods.find_where(good => good == name) }
-pub fn Chart.find_port(self, name: Str) -> Int? { @ports.find_where(port => port.name == name) }
-pub fn Chart.find_boat(self, name: Str) -> Int? { @boats.find_where(boat => boat.name == name) }
+// An accented letter can be stored as one character or as two, and nobody can see which.
+pub fn is_same_name(a: Str, b: Str) -> Bool { unicode.nfc(a) == unicode.nfc(b) }
+
+pub fn Chart.find_good(self, name: Str) -> Int? {
+  @goods.find_where(good => is_same_name(good, name))
+}
+
+pub fn Chart.find_port(self, name: Str) -> Int? {
+  @ports.find_where(port => is_same_name(port.name, name))
+}
+
+pub fn Chart.find_boat(self, name: Str) -> Int? {
+  @boats.find_where(boat => is_same_name(boat.name, name))
+}
 
 pub fn Chart.find_player(self, name: Str) -> Int? {
-  @players.find_where(player => player.name == name)
+  @players.find_where(player => is_same_name(player.name, name))
 }
 
 pub fn Chart.home_league(self, player: Size) -> Size {

@@ -2,7 +2,7 @@
 //
 // The reader sees only the chart and the turn's number, so a refusal can't give away any news.
 
-import ./chart { Chart }
+import ./chart { Chart, is_same_name }
 import ./lines { Line, Mistake, read_lines }
 import ./market { Side, Trade, max_amount }
 
@@ -82,7 +82,7 @@ fn read_heading(lines: [Line], chart: Chart, turn: Size) -> Size {
 
   // The last line is `end`, which none of these match, so each that passes has another after it.
   ["game", game] = lines[0].words else fail lines[0].mistake(:expected("`game NAME`"))
-  if game != chart.game { fail lines[0].mistake(:wrong_game(chart.game)) }
+  if not is_same_name(game, chart.game) { fail lines[0].mistake(:wrong_game(chart.game)) }
 
   ["turn", number] = lines[1].words else fail lines[1].mistake(:expected("`turn NUMBER`"))
   if lines[1].number_in(number, 1, Int.max_value()) != turn {

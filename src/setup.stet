@@ -1,6 +1,6 @@
 // Reads the file that a game starts from. README.md describes it.
 
-import ./chart { Boat, Chart, Player, Port }
+import ./chart { Boat, Chart, Player, Port, is_same_name }
 import ./lines { Line, Mistake, read_lines }
 import ./market { Amount, Stall, max_amount }
 
@@ -49,7 +49,7 @@ fn read_goods(line: Line) -> List<Text> {
 
   var goods = List<Text>()
   for name in line.words[1..] {
-    if goods.has(name) { fail line.mistake(:repeated(name)) }
+    if goods.any(good => is_same_name(good, name)) { fail line.mistake(:repeated(name)) }
     goods.push(name)
   }
 

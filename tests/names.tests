@@ -41,6 +41,13 @@ test "orders are obeyed however they and the setup store their accents" {
   expect game.report(0)?.news.last()?.fact is some(:boat(seen)) and seen.cargo == [3]
 }
 
+test "a caller finds a player by name, however it's stored" {
+  game = Game.new(setup.replace("?", each("\u{f3}", "o\u{301}")))
+  latin_1: List<u8> = ['R', 'a', 'm', 0xf3, 'n']
+  expect game.find_player(with_accents("Ram?n")) == 0
+  expect game.find_player("Ramon") is none and game.find_player(latin_1) is none
+}
+
 test "a name can't be given twice by storing its accent the other way" {
   twice = each(
     "goods lim?n lim?n",

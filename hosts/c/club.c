@@ -139,21 +139,11 @@ static int take_orders(const char *game_path, const char *next_path, char **path
   return next_path || is_clean ? 0 : 1;
 }
 
-// Returns the player's number, or -1.
-static int64_t find_player(const turns_Game *game, const char *name) {
-  turns_Chart chart = turns_Game_chart(game);
-  int64_t found = -1;
-  for (size_t i = 0; i < chart.players.size; i++) {
-    turns_Text listed = chart.players.data[i].name;
-    if (listed.size == strlen(name) && !memcmp(listed.data, name, listed.size)) found = i;
-  }
-  turns_drop_Chart(&chart);
-  return found;
-}
-
 static int show_report(const char *game_path, const char *name) {
   turns_Game game = load_game(game_path);
-  turns_ReportOrNone report = turns_Game_report(&game, find_player(&game, name));
+  turns_IntOrNone player = turns_Game_find_player(&game, (turns_Bytes){(const uint8_t *)name, strlen(name)});
+  turns_ReportOrNone report = {0};
+  if (player.is_some) report = turns_Game_report(&game, player.value);
   turns_drop_Game(&game);
   if (!report.is_some) give_up(name, "no player has this name");
 
