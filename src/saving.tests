@@ -1,4 +1,5 @@
 import ./inbox { orders_by_player }
+import ./market { Hold }
 import ./news { BoatNews, MarketNews }
 import ./samples { coast }
 import ./setup { read_setup }
@@ -30,7 +31,7 @@ test "a save that's cut short, or has any byte changed, is refused" {
 test "a world that doesn't fit its chart is refused, even with a good checksum" {
   var world = under_way()
   afloat = BoatNews { boat: 2, league: 9, coins: 0, cargo: [0, 0] }
-  match each(0..12) {
+  match each(0..13) {
     0 => world.chart.players[0].home = 3
     1 => world.chart.boats[0].owner = 2
     2 => world.holds.truncate(2)
@@ -42,6 +43,7 @@ test "a world that doesn't fit its chart is refused, even with a good checksum" 
     8 => world.homes[0].note(News { day: 8, fact: :boat(afloat) })
     9 => world.homes[0].note(News { day: 1, fact: :boat(BoatNews { ..afloat, boat: 3 }) })
     10 => world.homes[0].note(News { day: 1, fact: :boat(BoatNews { ..afloat, league: 10 }) })
+    11 => world.holds[1] = Hold.new(world.chart.boats[1].capacity + 1, 50, 2)
     else =>
       world.logbooks[1].note(News { day: 1, fact: :market(MarketNews { port: 2, quotes: [] }) })
   }
