@@ -15,6 +15,11 @@ import ./src/world { World }
 pub type Game { world: World }
   claim @world.fits_its_chart()
 
+  // No boat carries more than the chart says that it can.
+  claim every boat, listed in @world.chart.boats {
+    @world.holds.get(boat) is some(hold) and hold.cargo.sum() <= listed.capacity
+  }
+
   // Nobody knows anything sooner than a boat could have brought it.
   claim @world.no_news_outran_the_boats()
 

@@ -17,6 +17,7 @@ pub spec fn World.has_fitting_state(self) -> Bool {
     and @markets.size == @chart.ports.size
     and (every stalls in @markets { stalls.size == @chart.goods.size })
     and (every hold in @holds { hold.cargo.size == @chart.goods.size })
+    and (every boat, hold in @holds { hold.capacity == @chart.boats[boat].capacity })
     and (every course in @courses {
       @chart.reaches(course.league) and are_on_chart(course.calls, @chart)
     })
