@@ -92,7 +92,7 @@ These hold for every call that returns. The rules for a day are claimed of `Worl
 - **Verdicts.** `check` and `play` give the same verdicts. Each is the right one for the revisions among that player's readable files, and none depends on any news. A player's waiting orders change just as their accepted file says, or not at all if they have none. So nothing of a refused file is obeyed.
 - **Sailing.** Each morning, a boat that's free at home takes its waiting voyage, or else its standing orders. It then sails a league toward its next call or its home, or waits for a berth, or makes the call. Other players can keep it waiting and trade against it, but can't send it anywhere.
 - **Berths.** Of the boats that are at a port for a call, as many get in as there are berths, and none gets in ahead of one that has waited longer. A wait grows by one each day, and ends at the berth.
-- **Trade.** A boat's cargo and coins change only at a berth, by no more crates than its call orders, and never for worse than its limits. It goes on until no more can be done. Each deal of a crate is at the quoted price and within the boat's purse. No hold is ever overfull. A port's stock changes only by the crates that boats take or leave, and then by its town's draw, as far as the warehouse allows.
+- **Trade.** A boat's cargo and coins change only at a berth, by no more crates than its call orders, and never for worse than its limits. It goes on until no more can be done. Each deal of a crate is at the quoted price and within the boat's purse. No boat ever carries more than the chart says that it can. A port's stock changes only by the crates that boats take or leave, and then by its town's draw, as far as the warehouse allows.
 - **Reports.** A report has all the news that's at the player's home, their own waiting orders, the chart and the date. It depends on nothing else. Those orders change during a turn only when their boat is at home to take them.
 - **News travels only aboard.** Each day, a boat learns only what it sees that evening, or hears word for word from a boat that it crosses or lies with. A home learns only what's in the logbook of a boat that lies in its port. None of that is held back, and nobody knows anything sooner than a boat could have brought it.
 - **Facts carry no other news.** However two games with the same setup differ elsewhere, if a place has the same market, boats and waiting orders in both, its market and those boats end the day the same. The day's draws don't depend on anything that was played.

@@ -68,6 +68,7 @@ fn fits_its_chart(world: World) -> Bool {
     and world.markets.size == chart.ports.size
     and world.markets.all(stalls => stalls.size == chart.goods.size)
     and world.holds.all(hold => hold.cargo.size == chart.goods.size)
+    and world.holds.map(hold => hold.capacity) == chart.boats.map(boat => boat.capacity)
     and world.courses.all(
       course => course.league <= chart.last_league() and calls_fit(course.calls, chart)
     )
