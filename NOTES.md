@@ -7,14 +7,18 @@ SPEC.md leaves these open. Each says what the library does today.
 - **Does a player see their own harbor when no boat is in it?** No. "No boat has carried home" is taken strictly, so even the home port's prices are as the last boat there saw them.
 - **Can a rival's boat bring news home?** Yes. Any boat that spends the night at the port tells all that it knows. No captain lies or keeps quiet.
 - **What if one player hands in two different files for a turn?** Arrival order mustn't decide, so the higher `revision` counts. If the highest is shared by files that give different orders, the player counts as missing. Comments, and which `voyage` or `standing` comes first, make no difference.
-- **Can a file be forged or read on its way?** Yes. Order files are plain text with no signature, and whoever holds the saved game can make anyone's report. The club is trusted.
+- **What does everyone know from the start?** The chart, which is in every report: all the names, each port's league and berths, each player's home, and each boat's owner and the size of its hold. No boat carries these home. Berths and rivals' holds could be news instead.
+- **Does a missing player's boat still sail a voyage from an earlier turn?** Yes. It finishes the calls that it's on, then sails any voyage that's waiting, and only then its standing orders. Missing a turn could cancel the waiting voyage instead.
+- **Can a file be forged or read on its way?** Yes. Order files are plain text with no signature, so whoever carries the stick can write one in a rival's name with a higher revision. Whoever holds the saved game can make anyone's report, or edit it and mend its checksum. The club is trusted. A password for each player wouldn't be enough, since the carrier could read that too.
+- **Should damage that leaves good orders be caught?** It isn't. If a `voyage` or `standing` line is lost or becomes a comment, its calls go to the boat above. A checksum would need a program to seal each file, and naming the boat in each `call` would change the format.
+- **May a seed be small?** Yes, but a player who knows the rest of the setup can try seeds until one gives their own report, and then foresee every draw. The library could refuse a small seed, but can't tell a guessable one.
 - **How does a game end?** The club decides. There is no last turn and no score but the boats' coins.
 
 ## Rules that must always hold
 1. The order in which our files arrive never changes the result, and nor does a second copy of one.
-2. My report never tells me a fact that no boat has carried to my home port, even about my own boats. Nor does a price, a stock or a draw give away what happened somewhere else.
+2. My report never tells me a fact that no boat has carried to my home port, even about my own boats, apart from the chart. Nor does a price, a stock or a draw give away what happened somewhere else.
 3. Older news never replaces newer, aboard or at home.
-4. If I miss a turn, my boats follow their standing orders. No other player's orders can move my boats.
+4. If I miss a turn, my boats follow their standing orders once their voyages are done. No file in another player's name can move my boats.
 5. A port never berths more boats than it has berths, and no boat that has waited less gets in ahead of mine.
 6. Trading never makes or loses a crate, overfills my hold, spends coins that I lack, or breaks my price limit.
 7. A file that's cut short before its `end`, has a wiped stretch, or has a line that can't be read as an order of mine, is refused whole, and none of it is obeyed. Damage that leaves good orders isn't caught: the file is obeyed as it reads.

@@ -60,7 +60,7 @@ A `voyage` or `standing` replaces the one that's waiting at home for that boat, 
 A [setup file](examples/norte/setup.txt):
 
     game Norte
-    seed 1492               # For the draws and the towns' changes.
+    seed 1492               # For the draws and the towns' changes. Pick 18 digits at random.
     goods sugar coffee
     port Habana league 0 berths 2
       # Sugar costs 6 in a full warehouse and 16 in an empty one. The town uses 0 to 6 crates a day.
@@ -80,7 +80,7 @@ out/turns.h describes each type, and [hosts/c/club.c](hosts/c/club.c) uses every
 | `turns_Game_report(&game, player)` | The chart, the dated news at that player's home, and their waiting orders |
 | `turns_Game_find_player(&game, name)` | The number of the player with that name |
 | `turns_Game_save(&game)`, `turns_Game_load(bytes)` | The game as bytes with a checksum, and back |
-| `turns_Game_chart(&game)`, `turns_Game_turn(&game)` | The names and places, and the next turn's number |
+| `turns_Game_chart(&game)`, `turns_Game_turn(&game)` | What everyone knows (the names, leagues, homes, berths and sizes of holds), and the next turn's number |
 | `turns_describe(&mistake)` | A mistake in English. It's also data, so a caller can word it in Spanish |
 
 Free each result with its `turns_drop_…` function. Ports, goods, players and boats are numbered by their places in the chart.
@@ -101,18 +101,18 @@ These hold for every call that returns. The rules for a day are claimed of `Worl
 - **Saving.** Every game that's saved can be loaded, and is then the same game, so all of the above holds from week to week.
 - **Order files.** Reading one never panics, and it can only give orders to the boats of the player that it names.
 
-The proofs begin with the orders and the setup as they were read, and end with the `Report` that the library returns. The one on saving takes two maps with the same entries in the same order to be the same.
+The proofs begin with the orders and the setup as they were read, and end with the `Report` that the library returns. They take a file to be from the player that it names, and anyone can type that name. The one on saving takes two maps with the same entries in the same order to be the same.
 
 ## What's only tested
-- **Reading files:** that the orders and the setup are what their text says, and that a file is refused if it's cut short, is for another game or turn, or has a line that doesn't fit. Damage that leaves good orders isn't caught at all (see Files).
-- **Starting a game** with the setup's stocks, purses and places.
+- **Reading files:** that the orders and the setup are what their text says, that two files which say the same thing count as copies, and that a file is refused if it's cut short or wiped, is for another game or turn, or has a line that doesn't fit. Damage that leaves good orders isn't caught at all (see Files).
+- **Starting a game** with the setup's chart, stocks and purses, and each boat at home.
 - **The prices that a port quotes,** and that nothing but its deals adds to a boat's coins.
 - **Who goes first:** that the draw settles ties for a berth, that the draws are fair, that cargo is shared evenly, and that a call's trades are tried in their order.
 - **The order of a report's lists,** refusing a save whose bytes were damaged, and the C caller, including what it draws.
 
-Random games are also compared, verdict by verdict and report by report, with a plain model of the rules, and saved and loaded between turns. They have revisions, copies, conflicts and spoiled files, ports in any order, goods that a port lacks, and trades of `all`.
+Random games are also compared, verdict by verdict and report by report, with a plain model of the rules, and saved and loaded between turns. They have revisions, copies, conflicts and spoiled files, ports and routes in any order, goods that a port lacks, and trades of `all`.
 
 ## What's checked at run time
-`load` refuses a save that doesn't fit its chart, or has news that outran the boats. It can't tell whether a forged save's news is true. Indexes and sums that aren't proved are checked as they run, and a failed check aborts the caller unless it uses `turns_TRY`.
+`load` refuses a save that doesn't fit its chart, or has news that outran the boats. It can't tell whether a forged save's news is true, or its names and numbers are ones that a game could have. Indexes and sums that aren't proved are checked as they run, and a failed check aborts the caller unless it uses `turns_TRY`.
 
 A turn with 100 players, 400 boats and 40 ports takes about a second and 110 MB.

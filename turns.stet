@@ -47,7 +47,7 @@ export fn Game.save(self) -> List<u8> {
 // Takes a game up again from what `save` returned.
 export fn Game.load(saved: [u8]) -> Game fails BadSave { Game { world: saving.load(saved) } }
 
-// The names of everything, and where the ports lie. All the players may see this.
+// The names, leagues, homes, berths and sizes of holds. All the players may see this.
 export fn Game.chart(self) -> Chart { @world.chart }
 
 // The number of the player with this name, matched as in an order file, or none.

@@ -1,4 +1,4 @@
-# The north coast of Cuba, from west to east. Change the seed, and keep this file from the players.
+# The north coast of Cuba, from west to east. Change the seed to 18 random digits, and keep it secret.
 game Norte
 seed 1492
 goods sugar coffee tobacco
