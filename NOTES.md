@@ -1,18 +1,7 @@
 # Notes
 
 ## Open questions
-SPEC.md leaves these open. Each says what the library does today.
-
-- **Do orders reach a boat that is away?** No. News travels only aboard boats, so orders wait at home until the boat has finished its voyage.
-- **Does a player see their own harbor when no boat is in it?** No. "No boat has carried home" is taken strictly, so even the home port's prices are as the last boat there saw them.
-- **Can a rival's boat bring news home?** Yes. Any boat that spends the night at the port tells all that it knows. No captain lies or keeps quiet.
-- **What if one player hands in two different files for a turn?** Arrival order mustn't decide, so the higher `revision` counts. If the highest is shared by files that give different orders, the player counts as missing. Comments, and which `voyage` or `standing` comes first, make no difference.
-- **What does everyone know from the start?** The chart, which is in every report: all the names, each port's league and berths, each player's home, and each boat's owner and the size of its hold. No boat carries these home. Berths and rivals' holds could be news instead.
-- **Does a missing player's boat still sail a voyage from an earlier turn?** Yes. It finishes the calls that it's on, then sails any voyage that's waiting, and only then its standing orders. Missing a turn could cancel the waiting voyage instead.
-- **Can a file be forged or read on its way?** Yes. Order files are plain text with no signature, so whoever carries the stick can write one in a rival's name with a higher revision. Whoever holds the saved game can make anyone's report, or edit it and mend its checksum. The club is trusted. A password for each player wouldn't be enough, since the carrier could read that too.
-- **Should damage that leaves good orders be caught?** It isn't. If a `voyage` or `standing` line is lost or becomes a comment, its calls go to the boat above. A checksum would need a program to seal each file, and naming the boat in each `call` would change the format.
-- **May a seed be small?** Yes, but a player who knows the rest of the setup can try seeds until one gives their own report, and then foresee every draw. The library could refuse a small seed, but can't tell a guessable one.
-- **How does a game end?** The club decides. There is no last turn and no score but the boats' coins.
+- **Is a trade of exactly 1000000 crates a trade of `all`?** It is today, so it gives a reason even if all its crates are traded. Saved games don't tell the two apart, and two files that differ only in that count as copies.
 
 ## Rules that must always hold
 1. The order in which our files arrive never changes the result, and nor does a second copy of one.
@@ -25,6 +14,9 @@ SPEC.md leaves these open. Each says what the library does today.
 8. Every piece of news was true on its date.
 9. If my file is accepted, its orders are the ones that wait for my boats.
 10. A game that's saved can be loaded, and is the same game.
+11. Over my reports, every entry of my boats' accounts that reaches home appears exactly once, with no earlier entry of that boat missing.
+12. An account is true and adds up: an entry's coins and cargo are those of the boat's previous entry, changed by just the trades that it lists.
+13. My report shows no entry that my own boats haven't carried home, and none of a rival's.
 
 ## Other rules
 - Names match exactly, with their capitals and accents, but an accent may be stored with its letter or after it. No two boats share a name, even in different fleets, and no two ports share a league.
@@ -35,5 +27,21 @@ SPEC.md leaves these open. Each says what the library does today.
 - A call needs a berth and a day even if it has no trades, and even at the boat's home port. A boat that's passing or idle needs no berth.
 - A call can name each good once. A trade in a good that the port doesn't deal in is accepted and does nothing, since refusing it would give away news.
 - Ports never run out of coins, and buy and sell a given crate at the same price.
-- Rivals' cargo and coins are news like any other. Their orders never are.
+- Rivals' cargo and coins are news like any other. Their orders and accounts never are.
 - A home only listens. It passes no news to boats, or to another player with the same home port.
+- Orders don't reach a boat that's away. They wait at home until it has finished its voyage.
+- A player doesn't see their own harbor when no boat is in it. Even the home port's prices are as the last boat there saw them.
+- Any boat that spends the night at a port, a rival's too, tells all its news to the homes there. No captain lies or keeps quiet.
+- Of one player's files for a turn, the highest `revision` counts. If files that give different orders share it, the player counts as missing. Comments, and which `voyage` or `standing` comes first, make no difference.
+- Everyone knows the chart from the start, and it's in every report: all the names, each port's league and berths, each player's home, and each boat's owner and the size of its hold.
+- A missing player's boat finishes the calls that it's on, then sails any voyage that's waiting from an earlier turn, and only then its standing orders.
+- The club is trusted. Order files have no signature, so whoever carries the stick can read one, or write one in a rival's name. Whoever holds the saved game can make anyone's report, or edit it and mend its checksum.
+- If a `voyage` or `standing` line is lost or becomes a comment, its calls go to the boat above.
+- A seed may be small, though a player who knows the rest of the setup can then find it from a report, and foresee every draw.
+- The club decides when a game ends. There is no last turn, and no score but the boats' coins.
+- A boat makes an entry in its account when it takes a voyage or its standing orders, and for each call. An idle boat makes none.
+- A trade that falls short, or is for `all`, gives the first reason that holds when the day's trading at the port is over, before the town's change. For buying: not dealt in here, hold full, sold out, too dear, too few coins. For selling: not dealt in here, none left aboard, warehouse full, too cheap.
+- Boats of one owner pass each other all the entries that they carry, whenever they exchange news. An entry is home once one that carries it spends the night at the home port, even in passing. An entry for taking orders is home at once.
+- A report has the entries that first came home in the turn just played, and the calls that each boat had left after its newest entry to have come home in any turn.
+- A game that was saved before boats kept accounts plays on, with accounts that begin empty on that day.
+- A save doesn't keep growing while the boats keep coming home.
