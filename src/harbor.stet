@@ -1,7 +1,7 @@
 // A day at one port. It isn't given the world, so nothing that's elsewhere can bear on it.
 
 import ./berths { Waiting }
-import ./market { Hold, Stall, Trader, crates_aboard }
+import ./market { Hold, Outcome, Stall, Trader, are_outcomes_of, crates_aboard }
 import ./sailing { Course }
 
 pub data Harbor {
@@ -13,17 +13,23 @@ pub data Harbor {
   lots: List<Size>,
   courses: List<Course>,
   holds: List<Hold>,
+  // At dusk, what became of each boat's trades, or none if it had no berth.
+  outcomes: List<List<Outcome>?> = [],
 }
 
 // The boats that get a berth make their call, and the rest wait another day.
 pub fn Harbor.at_dusk(self) -> Harbor {
   claim result.courses.size == @courses.size and result.holds.size == @holds.size
+  claim result.outcomes.size == @courses.size
   claim every boat, course in result.courses {
-    course.has_waited(@courses[boat]) and result.holds.get(boat) == @holds.get(boat)
-      or course.has_called(@courses[boat])
-        and if @holds.get(boat) is some(hold) {
-          result.holds[boat].has_kept_to(@courses[boat].calls[0].trades, hold)
-        }
+    if result.outcomes[boat] is some(outcomes) {
+      course.has_called(@courses[boat])
+        and are_outcomes_of(outcomes, @courses[boat].calls[0].trades)
+        and @holds.get(boat) is some(hold)
+        and result.holds[boat].has_done(outcomes, hold)
+    } else {
+      course.has_waited(@courses[boat]) and result.holds.get(boat) == @holds.get(boat)
+    }
   }
 
   // No berth is shared, or left empty while a boat waits.
@@ -48,7 +54,8 @@ pub fn Harbor.at_dusk(self) -> Harbor {
       and stall.stock == max(0, min(@stalls[good].stock - loaded + @changes[good], stall.room))
   }
 
-  // A boat at a berth does all that it can of its call's trades, before the town's change.
+  // A boat at a berth does all that it can of its call's trades, and says why each stopped, before
+  // the town's change.
   claim any traded: List<Stall> {
     traded.size == @stalls.size
       and (every good, stall in traded {
@@ -56,12 +63,8 @@ pub fn Harbor.at_dusk(self) -> Harbor {
           and stall.stock + crates_aboard(result.holds, good)
             == @stalls[good].stock + crates_aboard(@holds, good)
       })
-      and every boat, course in result.courses {
-        if course.days_waited == 0
-            and @courses[boat].calls.first() is some(call)
-            and @holds.get(boat) is some(hold) {
-          result.holds[boat].has_finished(call.trades, hold, traded)
-        }
+      and every boat, hold in result.holds {
+        if result.outcomes.get(boat) is some(some(outcomes)) { hold.has_finished(outcomes, traded) }
       }
   }
 
@@ -96,7 +99,10 @@ pub fn Harbor.at_dusk(self) -> Harbor {
     traders.push(Trader { boat: berthed.boat, trades: course.calls.remove(0).trades })
   }
 
-  market.trade(edit harbor.stalls, edit harbor.holds, traders)
+  outcomes = market.trade(edit harbor.stalls, edit harbor.holds, traders)
+  harbor.outcomes = List.filled(@courses.size, none)
+  for at, trader in traders { harbor.outcomes[trader.boat] = outcomes[at] }
+
   for good, edit stall in harbor.stalls { stall.restock(@changes[good]) }
   harbor
 }

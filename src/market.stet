@@ -136,12 +136,71 @@ fn Hold.deal(edit self, edit stall: Stall, trade: Trade) -> Bool {
   true
 }
 
-// A boat at a berth, with what it has still to trade.
+// Why a trade stopped. A price is that of the next crate.
+pub type Reason =
+  | not_dealt_in
+  | hold_full
+  | sold_out
+  | too_dear(Size)
+  | too_few_coins(Size)
+  | none_aboard
+  | warehouse_full
+  | too_cheap(Size)
+
+// The first thing that keeps a boat from dealing another crate, if anything does.
+fn Hold.obstacle(self, stall: Stall, trade: Trade) -> Reason? {
+  claim (result is none) == @can_deal(stall, trade)
+  claim if result is some(reason) { @is_stopped_by(reason, stall, trade) }
+
+  if stall.room == 0 { return :not_dealt_in }
+  match trade.side {
+    :buy => {
+      if @cargo.sum() == @capacity { return :hold_full }
+      price = stall.quote().buy_at else return :sold_out
+      if price > trade.limit { return :too_dear(price) }
+      if price > @coins { return :too_few_coins(price) }
+    }
+    :sell => {
+      if @cargo[trade.good] == 0 { return :none_aboard }
+      price = stall.quote().sell_at else return :warehouse_full
+      if price < trade.limit { return :too_cheap(price) }
+    }
+  }
+
+  none
+}
+
+// Whether a reason holds, and none that goes before it does.
+spec fn Hold.is_stopped_by(self, reason: Reason, stall: Stall, trade: Trade) -> Bool {
+  is_buying = trade.side is :buy and stall.room > 0
+  is_selling = trade.side is :sell and stall.room > 0
+  has_room = @cargo.sum() < @capacity
+  has_some = @crates_of(trade.good) > 0
+  quote = stall.quote()
+  match reason {
+    :not_dealt_in => stall.room == 0
+    :hold_full => is_buying and not has_room
+    :sold_out => is_buying and has_room and stall.stock == 0
+    :too_dear(price) => is_buying and has_room and quote.buy_at == price and price > trade.limit
+    :too_few_coins(price) =>
+      is_buying and has_room and quote.buy_at == price and @coins < price <= trade.limit
+    :none_aboard => is_selling and not has_some
+    :warehouse_full => is_selling and has_some and stall.stock == stall.room
+    :too_cheap(price) => is_selling and has_some and quote.sell_at == price and price < trade.limit
+  }
+}
+
+// What became of a trade: the crates that changed hands, and the coins for them in all. `stopped`
+// is none if it was for a number of crates, and did them all.
+pub data Outcome { ordered: Trade, crates: Size = 0, coins: Size = 0, stopped: Reason? = none }
+
+// A boat at a berth, with its call's trades.
 pub data Trader { boat: Size, trades: List<Trade> }
 
 // The traders take turns, a crate at a time, until none can do any more. So scarce cargo is shared
 // evenly, and so are the best prices. `holds` has every boat's hold, and `stalls` every good's.
-pub fn trade(edit stalls: [Stall], edit holds: [Hold], take traders: List<Trader>) {
+// Returns what became of each trader's trades.
+pub fn trade(edit stalls: [Stall], edit holds: [Hold], traders: [Trader]) -> List<List<Outcome>> {
   // No crate is made or lost.
   claim every good in 0..stalls.size {
     stalls[good].stock + crates_aboard(holds, good)
@@ -151,42 +210,34 @@ pub fn trade(edit stalls: [Stall], edit holds: [Hold], take traders: List<Trader
   claim every good in 0..stalls.size { stalls[good].has_terms_of((old stalls)[good]) }
 
   // A boat trades only as its own orders allow, and one that has no berth doesn't trade.
-  claim if are_different_boats(old traders) {
-    every trader in old traders {
-      if trader.boat < holds.size {
-        holds[trader.boat].has_kept_to(trader.trades, (old holds)[trader.boat])
-      }
-    }
-  }
-
+  claim are_told_truly(result, traders, holds, old holds)
   claim every boat in 0..holds.size {
-    (any trader in old traders { trader.boat == boat }) or holds[boat] == (old holds)[boat]
+    (any trader in traders { trader.boat == boat }) or holds[boat] == (old holds)[boat]
   }
 
   // Trading goes on until no more of any order can be done.
-  claim if are_different_boats(old traders) {
-    every trader in old traders {
-      if trader.boat < holds.size {
-        holds[trader.boat].has_finished(trader.trades, (old holds)[trader.boat], stalls)
-      }
-    }
+  claim every at, trader in traders {
+    trader.boat < holds.size and holds[trader.boat].has_finished(result[at], stalls)
   }
 
-  spec ordered = traders
+  var outcomes = traders.map(trader => trader.trades.map(ordered => Outcome { ordered }))
   var is_busy = true
   while is_busy {
-    invariant are_part_way(traders, holds, ordered, old holds)
-    invariant is_busy or every trader in traders {
-      trader.boat < holds.size and not holds[trader.boat].can_deal_any(stalls, trader.trades)
+    invariant are_told_truly(outcomes, traders, holds, old holds)
+    invariant is_busy or every at, trader in traders {
+      trader.boat < holds.size and not holds[trader.boat].can_deal_any(stalls, outcomes[at])
     }
 
     is_busy = false
-    for edit trader in traders {
-      invariant are_part_way(traders, holds, ordered, old holds)
+    for at, trader in traders {
+      invariant are_told_truly(outcomes, traders, holds, old holds)
 
-      if deal_next(edit stalls, edit holds[trader.boat], edit trader.trades) { is_busy = true }
+      if deal_next(edit stalls, edit holds[trader.boat], edit outcomes[at]) { is_busy = true }
     }
   }
+
+  for at, trader in traders { give_reasons(edit outcomes[at], holds[trader.boat], stalls) }
+  outcomes
 }
 
 pub spec fn are_different_boats(traders: [Trader]) -> Bool {
@@ -195,77 +246,95 @@ pub spec fn are_different_boats(traders: [Trader]) -> Bool {
   }
 }
 
-spec fn are_part_way(traders: [Trader], holds: [Hold], ordered: [Trader], before: [Hold]) -> Bool {
-  traders.size == ordered.size and holds.size == before.size and every i, trader in traders {
-    trader.boat == ordered[i].boat
-      and if are_different_boats(ordered) and trader.boat < holds.size {
-        holds[trader.boat].has_done(ordered[i].trades, trader.trades, before[trader.boat])
+spec fn are_told_truly(
+  outcomes: [List<Outcome>],
+  traders: [Trader],
+  holds: [Hold],
+  before: [Hold],
+) -> Bool {
+  outcomes.size == traders.size and holds.size == before.size and every at, trader in traders {
+    are_outcomes_of(outcomes[at], trader.trades)
+      and if are_different_boats(traders) and trader.boat < holds.size {
+        holds[trader.boat].has_done(outcomes[at], before[trader.boat])
       }
   }
 }
 
-// Whether a hold has changed only by some of the crates that were ordered, within their limits.
-pub spec fn Hold.has_kept_to(self, ordered: [Trade], before: Hold) -> Bool {
-  any left: List<Trade> { @has_done(ordered, left, before) }
+pub spec fn are_outcomes_of(outcomes: [Outcome], ordered: [Trade]) -> Bool {
+  outcomes.size == ordered.size and every i, outcome in outcomes { outcome.ordered == ordered[i] }
 }
 
-// The same, and no more of the orders can be done at these stalls.
-pub spec fn Hold.has_finished(self, ordered: [Trade], before: Hold, stalls: [Stall]) -> Bool {
-  any left: List<Trade> {
-    @has_done(ordered, left, before) and not @can_deal_any(stalls, left)
+// Whether a hold has changed only by some of the crates that were ordered, within their limits.
+pub spec fn Hold.has_kept_to(self, ordered: [Trade], before: Hold) -> Bool {
+  any outcomes: List<Outcome> {
+    are_outcomes_of(outcomes, ordered) and @has_done(outcomes, before)
   }
 }
 
-// `left` is the part of each trade that wasn't done. The boat has at least the coins that it would
-// have if each crate had gone at its limit.
-spec fn Hold.has_done(self, ordered: [Trade], left: [Trade], before: Hold) -> Bool {
-  left.size == ordered.size
-    and (every i, rest in left {
-      rest.side == ordered[i].side
-        and rest.good == ordered[i].good
-        and rest.limit == ordered[i].limit
-        and rest.crates <= ordered[i].crates
-    })
+// Whether a hold has changed by just these crates and coins, and they're within what was ordered.
+pub spec fn Hold.has_done(self, outcomes: [Outcome], before: Hold) -> Bool {
+  (every outcome in outcomes { outcome.is_within_order() })
     and (every good: Int {
-      @crates_of(good) - before.crates_of(good)
-        == crates_wanted(ordered, good) - crates_wanted(left, good)
+      @crates_of(good) == before.crates_of(good) + crates_gained(outcomes, good)
     })
-    and before.coins - @coins <= cost_at_limits(ordered) - cost_at_limits(left)
+    and @coins == before.coins + coins_gained(outcomes)
     and @capacity == before.capacity
     and @cargo.size == before.cargo.size
 }
 
-// In these two, a sale counts as less than nothing.
-spec fn crates_wanted(trades: [Trade], good: Int) -> Int {
-  trades.sum(trade => if trade.good != good {
+spec fn Outcome.is_within_order(self) -> Bool {
+  at_limit = @crates * @ordered.limit
+  @crates <= @ordered.crates
+    and if @ordered.side is :buy { @coins <= at_limit } else { @coins >= at_limit }
+}
+
+spec fn crates_gained(outcomes: [Outcome], good: Int) -> Int {
+  outcomes.sum(outcome => if outcome.ordered.good != good {
     0
-  } else if trade.side is :buy {
-    trade.crates
+  } else if outcome.ordered.side is :buy {
+    outcome.crates
   } else {
-    -trade.crates
+    -outcome.crates
   })
 }
 
-spec fn cost_at_limits(trades: [Trade]) -> Int {
-  trades.sum(trade => if trade.side is :buy {
-    trade.crates * trade.limit
-  } else {
-    -(trade.crates * trade.limit)
-  })
+spec fn coins_gained(outcomes: [Outcome]) -> Int {
+  outcomes.sum(outcome => if outcome.ordered.side is :buy { -outcome.coins } else { outcome.coins })
 }
 
 pub spec fn crates_aboard(holds: [Hold], good: Int) -> Int {
   holds.sum(hold => hold.crates_of(good))
 }
 
-spec fn Hold.can_deal_any(self, stalls: [Stall], trades: [Trade]) -> Bool {
-  any trade in trades {
-    trade.crates > 0 and stalls.get(trade.good) is some(stall) and @can_deal(stall, trade)
+// Whether no more of these trades can be done at these stalls, and each gives the right reason.
+pub spec fn Hold.has_finished(self, outcomes: [Outcome], stalls: [Stall]) -> Bool {
+  not @can_deal_any(stalls, outcomes) and every outcome in outcomes { @explains(outcome, stalls) }
+}
+
+spec fn Hold.explains(self, outcome: Outcome, stalls: [Stall]) -> Bool {
+  ordered = outcome.ordered
+  if outcome.crates >= ordered.crates and ordered.crates < max_amount {
+    return outcome.stopped is none
+  }
+
+  stalls.get(ordered.good) is some(stall)
+    and if outcome.stopped is some(reason) {
+      @is_stopped_by(reason, stall, ordered)
+    } else {
+      @can_deal(stall, ordered)
+    }
+}
+
+spec fn Hold.can_deal_any(self, stalls: [Stall], outcomes: [Outcome]) -> Bool {
+  any outcome in outcomes {
+    outcome.crates < outcome.ordered.crates
+      and stalls.get(outcome.ordered.good) is some(stall)
+      and @can_deal(stall, outcome.ordered)
   }
 }
 
 // Deals one crate of the first trade that can still be done, and returns whether there was one.
-fn deal_next(edit stalls: [Stall], edit hold: Hold, edit trades: [Trade]) -> Bool {
+fn deal_next(edit stalls: [Stall], edit hold: Hold, edit outcomes: [Outcome]) -> Bool {
   claim every good in 0..stalls.size {
     stalls[good].stock + hold.crates_of(good)
       == (old stalls)[good].stock + (old hold).crates_of(good)
@@ -273,16 +342,37 @@ fn deal_next(edit stalls: [Stall], edit hold: Hold, edit trades: [Trade]) -> Boo
 
   claim every good in 0..stalls.size { stalls[good].has_terms_of((old stalls)[good]) }
 
-  claim hold.has_done(old trades, trades, old hold)
-  claim result == (old hold).can_deal_any(old stalls, old trades)
-  claim result or stalls == old stalls and hold == old hold and trades == old trades
+  claim every i, outcome in outcomes { outcome.ordered == (old outcomes)[i].ordered }
+  claim every start: Hold {
+    if (old hold).has_done(old outcomes, start) { hold.has_done(outcomes, start) }
+  }
 
-  for edit wanted in trades {
-    if wanted.crates > 0 and hold.deal(edit stalls[wanted.good], wanted) {
-      wanted.crates -= 1
+  claim result == (old hold).can_deal_any(old stalls, old outcomes)
+  claim result or stalls == old stalls and hold == old hold and outcomes == old outcomes
+
+  purse = hold.coins
+  for edit outcome in outcomes {
+    ordered = outcome.ordered
+    if outcome.crates < ordered.crates and hold.deal(edit stalls[ordered.good], ordered) {
+      outcome.crates += 1
+      outcome.coins += (hold.coins - purse).abs()
       return true
     }
   }
 
   false
+}
+
+// This waits until everyone has finished, since a trade that's held up may go on after another.
+fn give_reasons(edit outcomes: [Outcome], hold: Hold, stalls: [Stall]) {
+  claim every i, outcome in outcomes {
+    outcome == Outcome { ..(old outcomes)[i], stopped: outcome.stopped }
+      and hold.explains(outcome, stalls)
+  }
+
+  for edit outcome in outcomes {
+    ordered = outcome.ordered
+    wanted_more = outcome.crates < ordered.crates or ordered.crates == max_amount
+    outcome.stopped = if wanted_more { hold.obstacle(stalls[ordered.good], ordered) } else { none }
+  }
 }

@@ -14,7 +14,7 @@ fn sell(crates: Amount, limit: Amount, good: Size = 0) -> Trade {
 // Has one boat trade alone, and returns its hold.
 fn alone(take stalls: List<Stall>, hold: Hold, trades: List<Trade>) -> Hold {
   var holds = [hold]
-  trade(edit stalls, edit holds, [Trader { boat: 0, trades }])
+  _ = trade(edit stalls, edit holds, [Trader { boat: 0, trades }])
   holds[0]
 }
 
@@ -62,7 +62,7 @@ test "the trade that's written first gets the room in the hold" {
 
 test "scarce cargo is shared evenly, and the odd crate goes to the first at the quay" {
   var stalls = [flat(8)], holds = List.filled(4, Hold.new(99, 99, 1))
-  trade(edit stalls, edit holds, [
+  _ = trade(edit stalls, edit holds, [
     Trader { boat: 2, trades: [buy(99, 2)] },
     Trader { boat: 0, trades: [buy(99, 2)] },
     Trader { boat: 1, trades: [buy(1, 2)] },
@@ -75,8 +75,61 @@ test "buying a port's stock and selling it back earns nothing" (stall: Stall, cr
   before = Hold.new(255, max_amount, 1)
   var stalls = [stall], holds = [before]
   for order in [buy(crates, max_amount), sell(crates, 0)] {
-    trade(edit stalls, edit holds, [Trader { boat: 0, trades: [order] }])
+    _ = trade(edit stalls, edit holds, [Trader { boat: 0, trades: [order] }])
   }
 
   expect holds[0] == before and stalls[0] == stall
+}
+
+// Has one boat trade alone, and returns the crates, coins and reason of each trade.
+fn told(take stalls: List<Stall>, hold: Hold, trades: List<Trade>) -> List<(Size, Size, Reason?)> {
+  var holds = [hold]
+  outcomes = trade(edit stalls, edit holds, [Trader { boat: 0, trades }])
+  expect outcomes[0].map(outcome => outcome.ordered) == trades
+  outcomes[0].map(outcome => (outcome.crates, outcome.coins, outcome.stopped))
+}
+
+test "a trade that does all its crates gives no reason, even if it could do no more" {
+  expect told([sloping(10)], Hold.new(2, 3, 1), [buy(2, 2)]) == [(2, 3, none)]
+  expect told([Stall {}], Hold.new(2, 3, 1), [buy(0, 2)]) == [(0, 0, none)]
+}
+
+// In each, the later reasons hold too, as far as they can.
+test "a purchase that falls short gives the first reason that holds" {
+  expect told([Stall {}], Hold.new(0, 0, 1), [buy(9, 0)]) == [(0, 0, :not_dealt_in)]
+  expect told([flat(2)], Hold.new(2, 4, 1), [buy(9, 2)]) == [(2, 4, :hold_full)]
+  expect told([flat(2)], Hold.new(3, 4, 1), [buy(9, 2)]) == [(2, 4, :sold_out)]
+  expect told([sloping(10)], Hold.new(3, 3, 1), [buy(9, 2)]) == [(2, 3, :too_dear(3))]
+  expect told([sloping(10)], Hold.new(3, 5, 1), [buy(9, 3)]) == [(2, 3, :too_few_coins(3))]
+}
+
+test "a sale that falls short gives the first reason that holds" {
+  laden = Hold { capacity: 2, coins: 0, cargo: [2] }
+  expect told([Stall {}], Hold.new(2, 0, 1), [sell(9, 0)]) == [(0, 0, :not_dealt_in)]
+  expect told([sloping(8)], laden, [sell(9, 1)]) == [(2, 3, :none_aboard)]
+  expect told([sloping(9)], laden, [sell(9, 1)]) == [(1, 1, :warehouse_full)]
+  expect told([sloping(0)], laden, [sell(9, 10)]) == [(1, 10, :too_cheap(9))]
+}
+
+test "a trade of all gives a reason, even after a million crates" {
+  var stalls = [Stall { stock: max_amount, room: max_amount }], holds = [Hold.new(max_amount, 0, 1)]
+  for (order, reason) in [
+    (buy(max_amount, 0), Reason.hold_full),
+    (sell(max_amount, 0), Reason.none_aboard),
+  ] {
+    expect trade(edit stalls, edit holds, [Trader { boat: 0, trades: [order] }])
+      == [[Outcome { ordered: order, crates: max_amount, stopped: reason }]]
+  }
+}
+
+test "a reason is the one that holds when everyone has finished" {
+  // The purchase is first held up by a full hold, and then by the price that the rival leaves.
+  var stalls = [flat(0), sloping(10)]
+  var holds = [Hold { capacity: 1, coins: 9, cargo: [1, 0] }, Hold.new(9, 99, 2)]
+  outcomes = trade(edit stalls, edit holds, [
+    Trader { boat: 0, trades: [buy(1, 1, good: 1), sell(1, 2)] },
+    Trader { boat: 1, trades: [buy(4, 9, good: 1)] },
+  ])
+
+  expect outcomes[0].map(outcome => outcome.stopped) == [:too_dear(5), none]
 }
