@@ -40,6 +40,21 @@ pub fn Chart.find_player(self, name: Str) -> Int? {
   @players.find_where(player => is_same_name(player.name, name))
 }
 
+// A player's boats, in the chart's order.
+pub fn Chart.boats_of(self, player: Size) -> List<Size> {
+  claim every boat in result { @boats.get(boat)?.owner == player }
+  claim every boat, listed in @boats {
+    if listed.owner == player { result.has(boat) }
+  }
+
+  var boats = List<Size>()
+  for boat, listed in @boats {
+    if listed.owner == player { boats.push(boat) }
+  }
+
+  boats
+}
+
 pub fn Chart.home_league(self, player: Size) -> Size {
   claim result == @league_of_home(player)
 

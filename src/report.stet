@@ -89,21 +89,7 @@ fn own_orders(world: World, player: Size) -> List<BoatOrders> {
   // Only what's at home is shown, and never a rival's orders.
   claim are_own_orders(result, world, player)
 
-  boats_of(world.chart, player).map(boat => BoatOrders { boat, waiting: world.instructions[boat] })
-}
-
-fn boats_of(chart: Chart, player: Size) -> List<Size> {
-  claim every boat in result { chart.boats.get(boat)?.owner == player }
-  claim every boat, listed in chart.boats {
-    if listed.owner == player { result.has(boat) }
-  }
-
-  var boats = List<Size>()
-  for boat, listed in chart.boats {
-    if listed.owner == player { boats.push(boat) }
-  }
-
-  boats
+  world.chart.boats_of(player).map(boat => BoatOrders { boat, waiting: world.instructions[boat] })
 }
 
 // Whether two worlds have the same chart and date, and the same news and orders at a player's home.

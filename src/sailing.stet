@@ -75,8 +75,8 @@ pub data Course { league: Size, calls: List<Call> = [], days_waited: Size = 0 }
 
 // A boat that's home with no calls left takes the voyage that's waiting, or else its standing
 // orders. One that only passes its home keeps going, so that orders sent every week can't restart a
-// long round for ever.
-pub fn Course.take_orders(edit self, edit waiting: Instructions, home: Size) {
+// long round for ever. Returns which it took, if either.
+pub fn Course.take_orders(edit self, edit waiting: Instructions, home: Size) -> Kind? {
   spec is_free = old @league == home and (old @calls).is_empty()
   spec voyage = old waiting.voyage
 
@@ -92,13 +92,22 @@ pub fn Course.take_orders(edit self, edit waiting: Instructions, home: Size) {
 
   claim waiting.standing == old waiting.standing and @league == old @league
   claim @has_taken_orders(waiting, old self, old waiting, home)
+  claim result == (old self).kind_taken(old waiting, home)
 
-  if @league != home or not @calls.is_empty() { return }
-  @calls = if waiting.voyage.is_empty() {
-    waiting.standing
-  } else {
-    replace(edit waiting.voyage, [])
+  if @league != home or not @calls.is_empty() { return none }
+  if not waiting.voyage.is_empty() {
+    @calls = replace(edit waiting.voyage, [])
+    return :voyage
   }
+
+  @calls = waiting.standing
+  if @calls.is_empty() { none } else { :standing }
+}
+
+// Which orders a boat takes in the morning. It's none if the boat is busy, or stays idle.
+pub spec fn Course.kind_taken(self, waiting: Instructions, home: Int) -> Kind? {
+  if not @is_free_at(home) or @calls_with(waiting, home).is_empty() { return none }
+  if waiting.voyage.is_empty() { :standing } else { :voyage }
 }
 
 // The calls that a boat has to make once it has looked for orders in the morning.

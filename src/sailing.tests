@@ -24,7 +24,8 @@ test "a voyage is taken once, and standing orders every time after that" {
   var waiting = Instructions { voyage: to_baracoa, standing: to_matanzas }
   for calls in [to_baracoa, to_matanzas, to_matanzas] {
     var course = Course { league: 0 }
-    course.take_orders(edit waiting, 0)
+    kind: Kind = if calls == to_baracoa { :voyage } else { :standing }
+    expect course.take_orders(edit waiting, 0) == kind
     expect course.calls == calls
   }
 }
@@ -32,7 +33,7 @@ test "a voyage is taken once, and standing orders every time after that" {
 test "a boat that's away, or only passing its home, doesn't get new orders" {
   before = each(Course { league: 1 }, Course { league: 0, calls: to_matanzas })
   var course = copy before, waiting = Instructions { voyage: to_baracoa }
-  course.take_orders(edit waiting, 0)
+  expect course.take_orders(edit waiting, 0) is none
   expect course == before and waiting.voyage == to_baracoa
 }
 

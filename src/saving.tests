@@ -1,3 +1,4 @@
+import ./account { Account }
 import ./inbox { orders_by_player }
 import ./market { Hold }
 import ./news { BoatNews, MarketNews }
@@ -66,4 +67,15 @@ test "news that outran the boats is refused, even with a good checksum" {
   } else {
     expect load(save(world)) fails :damaged
   }
+}
+
+// Paloma made her call at Gibara on day 7, and has three more to make.
+const before_accounts: [u8] = embed "../tests/saves/before-accounts-long.game"
+
+test "a game that was saved before boats kept accounts opens them empty" {
+  world = load(before_accounts)
+  calls_left = world.courses[0].calls
+  expect world.day == 7 and calls_left.map(call => call.port) == [1, 0, 2]
+  expect world.accounts == [Account { calls_left }, Account {}, Account {}]
+  expect load(save(world)) == world
 }

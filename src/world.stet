@@ -3,6 +3,7 @@
 part claims/fitting, claims/locality, claims/secrecy, claims/voyages
 
 import bytes { Bytes }
+import ./account { Account, Taking, Visit }
 import ./chart { Chart }
 import ./harbor { Harbor }
 import ./luck { Luck }
@@ -27,11 +28,46 @@ pub data World {
   courses: List<Course>,
   holds: List<Hold>,
   logbooks: List<Logbook>,
+  accounts: List<Account>,
   // For each player, the news that boats have brought to their home port.
   homes: List<Logbook>,
 }
 
-pub World is Bytes
+pub World is Bytes {
+  is_saved = true
+  version = 2
+
+  // The accounts begin empty, with the calls that the boats are on.
+  fn upgrade(take old: WorldV1) -> World {
+    World {
+      accounts: old.courses.map(course => Account { calls_left: course.calls }),
+      chart: old.chart,
+      seed: old.seed,
+      day: old.day,
+      markets: old.markets,
+      instructions: old.instructions,
+      courses: old.courses,
+      holds: old.holds,
+      logbooks: old.logbooks,
+      homes: old.homes,
+    }
+  }
+}
+
+// A world as it was saved before boats kept accounts.
+data WorldV1 {
+  chart: Chart,
+  seed: Int,
+  day: Size,
+  markets: List<List<Stall>>,
+  instructions: List<Instructions>,
+  courses: List<Course>,
+  holds: List<Hold>,
+  logbooks: List<Logbook>,
+  homes: List<Logbook>,
+}
+
+pub WorldV1 is Bytes
 
 pub fn World.new(setup: Setup) -> World {
   claim result.no_news_outran_the_boats()
@@ -50,6 +86,7 @@ pub fn World.new(setup: Setup) -> World {
       Hold.new(chart.boats[boat].capacity, setup.purses[boat], chart.goods.size)
     }),
     logbooks: List.filled(chart.boats.size, Logbook.new()),
+    accounts: List.filled(chart.boats.size, Account {}),
     homes: List.filled(chart.players.size, Logbook.new()),
   }
 
@@ -74,6 +111,9 @@ pub fn World.play_turn(edit self, orders: [Orders?]) {
   }
 
   sailing.leave_at_home(edit @instructions, orders, @chart)
+
+  // What came home in the last turn was in its reports.
+  for edit account in @accounts { account.arrived.clear() }
   @play_week()
 }
 
@@ -199,6 +239,7 @@ fn World.play_day(edit self) {
   }
 
   @spend_night()
+  @carry_accounts(at_dawn)
 }
 
 spec fn World.homes_heard_only_boats(self, earlier: [Logbook]) -> Bool {
@@ -233,7 +274,8 @@ fn World.begin_day(edit self) {
 
   @day += 1
   for boat, edit course in @courses {
-    course.take_orders(edit @instructions[boat], @chart.home_of(boat))
+    kind = course.take_orders(edit @instructions[boat], @chart.home_of(boat)) else continue
+    @accounts[boat].note_orders(@day, Taking { kind, calls: course.calls }, @holds[boat])
   }
 }
 
@@ -259,8 +301,13 @@ fn World.sail_and_trade(edit self) {
 
     if course.port_reached(@chart) is some(port) {
       place = queues[port].find(boat) else panic("a boat that's at its call is in the queue")
-      course = harbors[port].courses[place]
       @holds[boat] = harbors[port].holds[place]
+      if harbors[port].outcomes[place] is some(trades) {
+        visit = Visit { port, days_waited: course.days_waited, trades }
+        @accounts[boat].note_call(boat, @day, visit, @holds[boat])
+      }
+
+      course = harbors[port].courses[place]
     } else {
       course.sail(@chart, @chart.home_of(boat))
     }
@@ -297,11 +344,29 @@ fn World.swings(self) -> List<List<Swing>> {
   @markets.map(stalls => stalls.map(stall => stall.swing()))
 }
 
-// Boats that cross during the day hail each other. The sum of a boat's two leagues is twice its
-// position at noon.
+// The sum of a boat's two leagues is twice its position at noon.
+fn World.places_at_noon(self, at_dawn: [Size]) -> List<Size> {
+  List.filled_by(at_dawn.size, boat => at_dawn[boat] + @courses[boat].league)
+}
+
+// Boats that cross during the day hail each other.
 fn World.meet_at_sea(edit self, at_dawn: [Size]) {
-  at_noon: List<Size> = List.filled_by(at_dawn.size, boat => at_dawn[boat] + @courses[boat].league)
+  at_noon = @places_at_noon(at_dawn)
   spread(edit @logbooks, at_noon, copy @logbooks, at_noon)
+}
+
+// Accounts change hands at the same two meetings as news does, but only within a fleet.
+fn World.carry_accounts(edit self, at_dawn: [Size]) {
+  at_noon = @places_at_noon(at_dawn)
+  at_night = @leagues()
+  for boat, edit account in @accounts {
+    if account.away.is_empty() { continue }
+
+    fleet = @chart.boats_of(@chart.boats[boat].owner)
+    account.pass_on(fleet, at_noon)
+    account.pass_on(fleet, at_night)
+    account.hand_in(fleet, at_night, @chart.home_of(boat))
+  }
 }
 
 // Each boat writes up its logbook. Those that lie together then share their news, with each other

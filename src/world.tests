@@ -180,3 +180,32 @@ test "a boat that comes home with old news doesn't spoil newer news" {
   world.play_day()
   expect world.date_at_home(ana, :market(1)) == 3
 }
+
+// The days of the entries of a boat's account that have come home in this turn.
+fn World.days_home(self, boat: Size) -> List<Size> {
+  @accounts[boat].arrived.map(entry => entry.day)
+}
+
+test "a boat that only passes its home hands in its account" {
+  var world = start(coast.replace("Ana home Habana", "Ana home Matanzas"))
+  world.tell_ana("voyage Paloma\ncall Habana\ncall Baracoa")
+  world.play_days(4)
+  expect world.days_home(0) == [1] and world.days_home(1).is_empty()
+
+  world.play_day()
+  expect world.days_home(0) == [1, 3] and world.accounts[0].calls_left.size == 1
+}
+
+test "boats of one owner that cross between two nights exchange their accounts" {
+  var world = start()
+  world.tell_ana("voyage Paloma\ncall Baracoa")
+  world.play_days(11)
+
+  // Paloma called on day 10, and is bound for home. Gaviota calls on day 14, and crosses her on 16.
+  world.tell_ana("voyage Gaviota\ncall Matanzas\ncall Baracoa")
+  world.play_days(5)
+  expect world.leagues()[..2] == [3, 4]
+
+  world.play_days(3)
+  expect world.days_home(0) == [1, 10] and world.days_home(1) == [12, 14]
+}

@@ -3,16 +3,19 @@
 
 import /src/lines { Mistake }
 import /src/orders { read_orders }
+import /src/saving
 import /src/setup { read_setup }
+import /src/world { World }
 import /turns { Game }
 
 const norte: [u8] = embed "../examples/norte/setup.txt"
 const ana_1: [u8] = embed "../examples/norte/ana-1.txt"
 
-fn after_turn(file: [u8]) -> Game {
+// The accounts are left out, since they repeat the orders whether or not those made a difference.
+fn after_turn(file: [u8]) -> World {
   var game = Game.new(norte)
   _ = game.play([copy file])
-  game
+  World { ..saving.load(game.save()), accounts: [] }
 }
 
 test "a one-bit change is obeyed if it changes a number, or runs a comment into the next line" {
