@@ -29,6 +29,23 @@ pub data Account {
   carriers: Map<Size, Size> = Map(),
 }
 
+// The calls that a boat had still to make just after its entry of `day`.
+pub data CallsLeft { day: Size, calls: List<Call> }
+
+// What an owner knows of a boat's account.
+pub data BoatAccount {
+  boat: Size,
+  // Those that first reached home in the turn just played, oldest first.
+  entries: List<Entry>,
+  // As of the newest entry to have reached home in any turn, or none if no entry has.
+  left: CallsLeft?,
+}
+
+pub fn Account.at_home(self, boat: Size) -> BoatAccount {
+  left = @home_day.map(day => CallsLeft { day, calls: @calls_left })
+  BoatAccount { boat, entries: @arrived, left }
+}
+
 // A boat carries the entries that are away up to this day.
 pub fn Account.day_aboard(self, boat: Size) -> Size { @carriers.get(boat) else 0 }
 

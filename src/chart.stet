@@ -43,6 +43,7 @@ pub fn Chart.find_player(self, name: Str) -> Int? {
 // A player's boats, in the chart's order.
 pub fn Chart.boats_of(self, player: Size) -> List<Size> {
   claim every boat in result { @boats.get(boat)?.owner == player }
+  claim every i in 1..result.size { result[i - 1] < result[i] }
   claim every boat, listed in @boats {
     if listed.owner == player { result.has(boat) }
   }

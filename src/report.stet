@@ -1,5 +1,6 @@
 // What one player is told. Nothing else about the world leaves the library but the saved game.
 
+import ./account { BoatAccount }
 import ./chart { Chart }
 import ./news { Logbook, News, Subject }
 import ./sailing { Instructions }
@@ -17,6 +18,8 @@ pub data Report {
   news: List<News>,
   // What's waiting at home for each of the player's own boats.
   orders: List<BoatOrders>,
+  // What has come home of the account of each of the player's own boats, in the chart's order.
+  accounts: List<BoatAccount>,
 }
 
 pub data BoatOrders { boat: Size, waiting: Instructions }
@@ -24,10 +27,17 @@ pub data BoatOrders { boat: Size, waiting: Instructions }
 pub fn report_for(world: World, player: Size) -> Report {
   claim result.tells_home(world, player)
 
-  write_report(world.chart, player, world.day, world.homes[player], own_orders(world, player))
+  write_report(
+    world.chart,
+    player,
+    world.day,
+    world.homes[player],
+    own_orders(world, player),
+    own_accounts(world, player),
+  )
 }
 
-// Whether a report has the news and the orders that are at the player's home: all, and no others.
+// Whether a report has the news, orders and accounts that are at the player's home, and no others.
 pub spec fn Report.tells_home(self, world: World, player: Int) -> Bool {
   @chart == world.chart
     and @player == player
@@ -36,6 +46,7 @@ pub spec fn Report.tells_home(self, world: World, player: Int) -> Bool {
     and world.homes.get(player) is some(home)
     and @has_news_of(home)
     and are_own_orders(@orders, world, player)
+    and are_own_accounts(@accounts, world, player)
 }
 
 spec fn Report.has_news_of(self, home: Logbook) -> Bool {
@@ -60,6 +71,23 @@ spec fn are_own_orders(orders: [BoatOrders], world: World, player: Int) -> Bool 
     }
 }
 
+// Each of the player's boats is there once, in the chart's order, and no rival's is.
+spec fn are_own_accounts(accounts: [BoatAccount], world: World, player: Int) -> Bool {
+  (every shown in accounts {
+    world.chart.boats.get(shown.boat)?.owner == player
+      and world.accounts.get(shown.boat) is some(account)
+      and shown.entries == account.arrived
+      and shown.left?.day == account.home_day
+      and if shown.left is some(left) { left.calls == account.calls_left }
+  })
+    and (every i in 1..accounts.size { accounts[i - 1].boat < accounts[i].boat })
+    and every boat, listed in world.chart.boats {
+      if listed.owner == player {
+        any shown in accounts { shown.boat == boat }
+      }
+    }
+}
+
 // This isn't given the world, so it can't let anything slip.
 fn write_report(
   chart: Chart,
@@ -67,6 +95,7 @@ fn write_report(
   day: Size,
   home: Logbook,
   orders: [BoatOrders],
+  accounts: [BoatAccount],
 ) -> Report {
   claim result.has_news_of(home)
 
@@ -82,7 +111,7 @@ fn write_report(
     if home.about(subject) is some(latest) { news.push(latest) }
   }
 
-  Report { chart, player, day, next_turn: turn_after(day), news, orders }
+  Report { chart, player, day, next_turn: turn_after(day), news, orders, accounts }
 }
 
 fn own_orders(world: World, player: Size) -> List<BoatOrders> {
@@ -92,13 +121,27 @@ fn own_orders(world: World, player: Size) -> List<BoatOrders> {
   world.chart.boats_of(player).map(boat => BoatOrders { boat, waiting: world.instructions[boat] })
 }
 
-// Whether two worlds have the same chart and date, and the same news and orders at a player's home.
+fn own_accounts(world: World, player: Size) -> List<BoatAccount> {
+  claim are_own_accounts(result, world, player)
+
+  world.chart.boats_of(player).map(boat => world.accounts[boat].at_home(boat))
+}
+
+// Whether two worlds have the same chart and date, and the same news, orders and accounts at a
+// player's home.
 pub spec fn have_same_home(a: World, b: World, player: Int) -> Bool {
   identical(a.chart, b.chart)
     and a.day == b.day
     and identical(a.homes.get(player), b.homes.get(player))
     and every boat, listed in a.chart.boats {
-      if listed.owner == player { a.instructions.get(boat) == b.instructions.get(boat) }
+      if listed.owner == player {
+        a.instructions.get(boat) == b.instructions.get(boat)
+          and a.accounts.get(boat) is some(in_a)
+          and b.accounts.get(boat) is some(in_b)
+          and in_a.arrived == in_b.arrived
+          and in_a.home_day == in_b.home_day
+          and (in_a.home_day is none or in_a.calls_left == in_b.calls_left)
+      }
     }
 }
 

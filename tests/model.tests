@@ -2,8 +2,9 @@
 // in README.md. The model forgets nothing: everyone keeps every fact that has ever reached them.
 
 import random
+import /src/account { BoatAccount, CallsLeft, Entry, Event, Taking, Visit }
 import /src/inbox { Verdict }
-import /src/market { Trade }
+import /src/market { Outcome, Reason, Trade }
 import /src/news { BoatNews, Fact, MarketNews, News, Quote }
 import /src/orders { Call }
 import /src/report { BoatOrders, Report }
@@ -24,7 +25,7 @@ data Stall {
 }
 
 data Port { league: Int, berths: Int, stalls: List<Stall> }
-data Deal { is_buying: Bool, good: Int, crates: Int, limit: Int }
+data Deal { is_buying: Bool, good: Int, crates: Int, limit: Int, done: Int = 0, coins: Int = 0 }
 data Stop { port: Int, deals: List<Deal> }
 
 // `text` has the route's lines in an order file.
@@ -32,6 +33,9 @@ data Route { is_voyage: Bool, boat: Int, stops: List<Stop>, text: Text }
 
 // An order file. `is_sound` is false if its text has a mistake.
 data File { player: Int, revision: Int, routes: Set<Route>, is_sound: Bool, text: Text }
+
+// An entry with its place in its boat's account, and the calls that the boat then had left.
+data Page { boat: Int, number: Int, entry: Entry, left: List<Call> }
 
 data Boat {
   owner: Int,
@@ -45,9 +49,16 @@ data Boat {
   standing: List<Stop> = [],
   waited: Int = 0,
   knows: Set<News> = Set(),
+  pages: Set<Page> = Set(),
 }
 
-data Home { league: Int, knows: Set<News> = Set() }
+// `reported` has the pages that were home before this turn.
+data Home {
+  league: Int,
+  knows: Set<News> = Set(),
+  pages: Set<Page> = Set(),
+  reported: Set<Page> = Set(),
+}
 
 data Model {
   seed: Int,
@@ -82,7 +93,16 @@ fn Model.play_turn(edit self, files: [File]) {
     }
   }
 
+  for edit home in @homes { home.reported = home.pages }
   for _ in 0..7 { @play_day() }
+}
+
+fn Boat.write(edit self, boat: Int, day: Int, event: Event) -> Page {
+  entry = Entry { day, event, coins: @coins, cargo: @cargo.map(crates => Size(crates)) }
+  number = @pages.count(page => page.boat == boat)
+  page = Page { boat, number, entry, left: as_calls(@stops) }
+  @pages.add(page)
+  page
 }
 
 fn Model.play_day(edit self) {
@@ -95,6 +115,15 @@ fn Model.play_day(edit self) {
   for number, edit boat in @boats {
     if boat.stops.is_empty() and boat.league == boat.home {
       boat.stops = if boat.voyage.is_empty() { boat.standing } else { boat.voyage }
+      if not boat.stops.is_empty() {
+        taking = Taking {
+          kind: if boat.voyage.is_empty() { :standing } else { :voyage },
+          calls: as_calls(boat.stops),
+        }
+
+        @homes[boat.owner].pages.add(boat.write(number, @day, :took(taking)))
+      }
+
       boat.voyage = []
     }
 
@@ -121,13 +150,16 @@ fn Model.play_day(edit self) {
   at_noon = copy @boats
   for a, edit boat in @boats {
     for b, other in at_noon {
-      if at_dawn[a] == other.league and at_dawn[b] == boat.league {
-        boat.knows.add_all(other.knows)
-      }
+      if at_dawn[a] == other.league and at_dawn[b] == boat.league { boat.hear(other) }
     }
   }
 
   @spend_night()
+}
+
+fn Boat.hear(edit self, other: Boat) {
+  @knows.add_all(other.knows)
+  if other.owner == @owner { @pages.add_all(other.pages) }
 }
 
 fn Model.work(edit self, port: Int, take queue: List<Int>, lots: [Int]) {
@@ -144,10 +176,33 @@ fn Model.work(edit self, port: Int, take queue: List<Int>, lots: [Int]) {
   }
 
   for boat in queue { @boats[boat].waited += 1 }
-  for boat in berthed {
-    @boats[boat].waited = 0
-    _ = @boats[boat].stops.remove(0)
+  for number in berthed {
+    edit boat = @boats[number]
+    trades = boat.stops.remove(0).deals.map(deal => Outcome {
+      ordered: as_trade(deal),
+      crates: deal.done,
+      coins: deal.coins,
+      stopped: boat.reason(deal, @ports[port].stalls[deal.good]),
+    })
+
+    _ = boat.write(number, @day, :called(Visit { port, days_waited: boat.waited, trades }))
+    boat.waited = 0
   }
+}
+
+fn Boat.reason(self, deal: Deal, stall: Stall) -> Reason? {
+  if deal.done == deal.crates and deal.crates != all_crates { return none }
+
+  price = stall.price(if deal.is_buying { stall.stock } else { stall.stock + 1 })
+  if stall.room == 0 { return :not_dealt_in }
+  if deal.is_buying and @cargo.sum() == @capacity { return :hold_full }
+  if deal.is_buying and stall.stock == 0 { return :sold_out }
+  if deal.is_buying and price > deal.limit { return :too_dear(price) }
+  if deal.is_buying and price > @coins { return :too_few_coins(price) }
+  if not deal.is_buying and @cargo[deal.good] == 0 { return :none_aboard }
+  if not deal.is_buying and stall.stock == stall.room { return :warehouse_full }
+  if not deal.is_buying and price < deal.limit { return :too_cheap(price) }
+  panic("a trade that stops has a reason")
 }
 
 fn Boat.deal_a_crate(edit self, edit stalls: [Stall]) {
@@ -157,10 +212,13 @@ fn Boat.deal_a_crate(edit self, edit stalls: [Stall]) {
     can_buy =
       stall.stock > 0 and price <= deal.limit and price <= @coins and @cargo.sum() < @capacity
     can_sell = stall.stock < stall.room and price >= deal.limit and @cargo[deal.good] > 0
-    if deal.crates == 0 or not (if deal.is_buying { can_buy } else { can_sell }) { continue }
+    if deal.done == deal.crates or not (if deal.is_buying { can_buy } else { can_sell }) {
+      continue
+    }
 
     gain = if deal.is_buying { 1 } else { -1 }
-    deal.crates -= 1
+    deal.done += 1
+    deal.coins += price
     stall.stock -= gain
     @cargo[deal.good] += gain
     @coins -= gain * price
@@ -193,12 +251,14 @@ fn Model.spend_night(edit self) {
     }
 
     for other in at_dusk {
-      if other.league == boat.league { boat.knows.add_all(other.knows) }
+      if other.league == boat.league { boat.hear(other) }
     }
 
     for edit home in @homes {
       if home.league == boat.league { home.knows.add_all(boat.knows) }
     }
+
+    if boat.league == boat.home { @homes[boat.owner].pages.add_all(boat.pages) }
   }
 }
 
@@ -228,16 +288,33 @@ fn Model.orders_for(self, player: Int) -> List<BoatOrders> {
   shown
 }
 
+fn Model.accounts_for(self, player: Int) -> List<BoatAccount> {
+  home = @homes[player]
+  var shown = List<BoatAccount>()
+  for number, boat in @boats {
+    if boat.owner != player { continue }
+    pages = home.pages.keys().filter(page => page.boat == number).sorted_by(page => page.number)
+    shown.push(BoatAccount {
+      boat: number,
+      entries: pages.filter(page => not home.reported.has(page)).map(page => page.entry),
+      left: pages.last().map(page => CallsLeft { day: page.entry.day, calls: page.left }),
+    })
+  }
+
+  shown
+}
+
 fn as_calls(stops: [Stop]) -> List<Call> {
-  stops.map(stop => Call {
-    port: stop.port,
-    trades: stop.deals.map(deal => Trade {
-      side: if deal.is_buying { :buy } else { :sell },
-      good: deal.good,
-      crates: deal.crates,
-      limit: deal.limit,
-    }),
-  })
+  stops.map(stop => Call { port: stop.port, trades: stop.deals.map(as_trade) })
+}
+
+fn as_trade(deal: Deal) -> Trade {
+  Trade {
+    side: if deal.is_buying { :buy } else { :sell },
+    good: deal.good,
+    crates: deal.crates,
+    limit: deal.limit,
+  }
 }
 
 // Makes up a short, crowded coast, and returns it with its setup file.
@@ -421,6 +498,7 @@ test "every verdict and report agrees with the model's, through saving and loadi
         next_turn: turn,
         news: model.news_for(player),
         orders: model.orders_for(player),
+        accounts: model.accounts_for(player),
       }
     }
 
