@@ -1,7 +1,8 @@
 // A boat's account of its orders and calls, and how far toward home each entry has got.
 
-import ./market { Hold, Outcome }
-import ./orders { Call, Kind }
+import ./chart { Chart }
+import ./market { Hold, Outcome, are_outcomes_of }
+import ./orders { Call, Kind, are_on_chart }
 
 // The voyage or the standing orders that a boat took.
 pub data Taking { kind: Kind, calls: List<Call> }
@@ -93,4 +94,37 @@ fn Account.bring_home(edit self, count: Size) {
   @arrived.extend(@away[..count])
   @away.remove_range(0, count)
   @calls_left.remove_range(0, count)
+}
+
+// Whether each number is one of the chart's, and nothing is dated after today.
+pub spec fn Account.fits(self, chart: Chart, today: Int) -> Bool {
+  (every entry in @arrived { entry.fits(chart, today) })
+    and (every entry in @away { entry.fits(chart, today) })
+    and (@home_day else 0) <= today
+    and are_on_chart(@calls_left, chart)
+    and every _, day in @carriers { day <= today }
+}
+
+pub spec fn Entry.fits(self, chart: Chart, today: Int) -> Bool {
+  @day <= today and @cargo.size == chart.goods.size and match @event {
+    :took(taking) => are_on_chart(taking.calls, chart)
+    :called(visit) => visit.port < chart.ports.size
+      and every outcome in visit.trades { outcome.ordered.good < chart.goods.size }
+  }
+}
+
+// Whether the calls left, as home knows them, are just those that the boat has made since and then
+// the `calls` that it's still on. The boat itself carries the entries for all that it has made.
+pub spec fn Account.is_in_step(self, boat: Size, calls: [Call]) -> Bool {
+  @calls_left.size == @away.size + calls.size
+    and @calls_left[@away.size..] == calls
+    and every i, entry in @away {
+      entry.tells_of(@calls_left[i]) and entry.day <= @day_aboard(boat)
+    }
+}
+
+pub spec fn Entry.tells_of(self, call: Call) -> Bool {
+  @event is :called(visit)
+    and visit.port == call.port
+    and are_outcomes_of(visit.trades, call.trades)
 }

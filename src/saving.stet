@@ -2,6 +2,7 @@
 
 import bytes
 import crc { crc32 }
+import ./account { Account, Entry }
 import ./chart { Chart }
 import ./news { Logbook, News }
 import ./orders { Call, are_on_chart }
@@ -59,6 +60,7 @@ fn fits_its_chart(world: World) -> Bool {
     world.courses.size,
     world.holds.size,
     world.logbooks.size,
+    world.accounts.size,
   ]
 
   chart.players.all(player => player.home < chart.ports.size)
@@ -77,6 +79,68 @@ fn fits_its_chart(world: World) -> Bool {
     )
     and world.logbooks.all(logbook => logbook_fits(logbook, world))
     and world.homes.all(home => logbook_fits(home, world))
+    and accounts_fit(world)
+}
+
+fn accounts_fit(world: World) -> Bool {
+  require world.accounts.size == world.courses.size
+  claim result == world.has_fitting_accounts()
+
+  for boat, account in world.accounts {
+    if not account_fits(account, world)
+        or not is_in_step(account, boat, world.courses[boat].calls) {
+      return false
+    }
+  }
+
+  true
+}
+
+fn account_fits(account: Account, world: World) -> Bool {
+  claim result == account.fits(world.chart, world.day)
+
+  account.arrived.all(entry => entry_fits(entry, world))
+    and account.away.all(entry => entry_fits(entry, world))
+    and (account.home_day else 0) <= world.day
+    and calls_fit(account.calls_left, world.chart)
+    and account.carriers.all((_, day) => day <= world.day)
+}
+
+fn entry_fits(entry: Entry, world: World) -> Bool {
+  claim result == entry.fits(world.chart, world.day)
+
+  chart = world.chart
+  entry.day <= world.day and entry.cargo.size == chart.goods.size and match entry.event {
+    :took(taking) => calls_fit(taking.calls, chart)
+    :called(visit) => visit.port < chart.ports.size
+      and visit.trades.all(outcome => outcome.ordered.good < chart.goods.size)
+  }
+}
+
+// Each entry that comes home takes one of the calls left off the list, so it has to be there.
+fn is_in_step(account: Account, boat: Size, calls: [Call]) -> Bool {
+  claim result == account.is_in_step(boat, calls)
+
+  made = account.away.size
+  if account.calls_left.size != made + calls.size or account.calls_left[made..] != calls {
+    return false
+  }
+
+  for i, entry in account.away {
+    if not tells_of(entry, account.calls_left[i]) or entry.day > account.day_aboard(boat) {
+      return false
+    }
+  }
+
+  true
+}
+
+fn tells_of(entry: Entry, call: Call) -> Bool {
+  claim result == entry.tells_of(call)
+
+  entry.event is :called(visit)
+    and visit.port == call.port
+    and visit.trades.map(outcome => outcome.ordered) == call.trades
 }
 
 fn calls_fit(calls: [Call], chart: Chart) -> Bool {

@@ -1,6 +1,6 @@
-import ./account { Account }
+import ./account { Account, Taking, Visit }
 import ./inbox { orders_by_player }
-import ./market { Hold }
+import ./market { Hold, Outcome, Trade }
 import ./news { BoatNews, MarketNews }
 import ./samples { coast }
 import ./setup { read_setup }
@@ -49,6 +49,37 @@ test "a world that doesn't fit its chart is refused, even with a good checksum" 
       world.logbooks[1].note(News { day: 1, fact: :market(MarketNews { port: 2, quotes: [] }) })
   }
 
+  expect load(save(world)) fails :damaged
+}
+
+test "an account that doesn't fit the chart or its boat is refused, even with a good checksum" {
+  // Paloma has made a call at Matanzas that isn't home yet, and is on her way to Baracoa.
+  var world = World.new(read_setup(coast))
+  routes = "voyage Paloma\ncall Matanzas\nbuy 1 sugar at 9\ncall Baracoa"
+  file = concat(["game Norte\nturn 1\nplayer Ana\n{routes}\nend"])
+  world.play_turn(orders_by_player([file], world.chart, 1))
+  expect load(save(world)) == world
+
+  ordered = Trade { side: :buy, good: 2, crates: 1, limit: 9 }
+  visit = Visit { port: 1, days_waited: 0, trades: [] }
+  var account = copy world.accounts[0]
+  match each(0..13) {
+    0 => world.accounts.truncate(2)
+    1 => account.arrived[0].cargo.push(1)
+    2 => account.arrived[0].day = 8
+    3 => account.arrived[0].event = :took(Taking { kind: :voyage, calls: [Call { port: 3 }] })
+    4 => account.arrived[0].event = :called(Visit { ..visit, port: 3 })
+    5 => account.arrived[0].event = :called(Visit { ..visit, trades: [Outcome { ordered }] })
+    6 => account.away[0].cargo.push(1)
+    7 => account.away[0].event = :called(visit)
+    8 => account.home_day = 8
+    9 => account.calls_left.clear()
+    10 => account.calls_left[1].port = 0
+    11 => account.carriers[0] = 2
+    else => account.carriers[1] = 8
+  }
+
+  world.accounts[0] = account
   expect load(save(world)) fails :damaged
 }
 

@@ -4,7 +4,9 @@ part of world
 
 // Whether each list has an entry for all that the chart lists, and each number is one of the
 // chart's.
-pub spec fn World.fits_its_chart(self) -> Bool { @has_fitting_state() and @has_fitting_news() }
+pub spec fn World.fits_its_chart(self) -> Bool {
+  @has_fitting_state() and @has_fitting_news() and @has_fitting_accounts()
+}
 
 pub spec fn World.has_fitting_state(self) -> Bool {
   boats = @chart.boats.size
@@ -29,6 +31,12 @@ pub spec fn World.has_fitting_state(self) -> Bool {
 pub spec fn World.has_fitting_news(self) -> Bool {
   (every logbook in @logbooks { @fits_logbook(logbook) })
     and every home in @homes { @fits_logbook(home) }
+}
+
+pub spec fn World.has_fitting_accounts(self) -> Bool {
+  @accounts.size == @courses.size and every boat, account in @accounts {
+    account.fits(@chart, @day) and account.is_in_step(boat, @courses[boat].calls)
+  }
 }
 
 pub spec fn World.fits_logbook(self, logbook: Logbook) -> Bool {
