@@ -33,6 +33,28 @@ BOATS
   Tiburón     Beto        at league 5, 7 days ago, with 200 coins
   Sardina     Beto        at league 2, 4 days ago, with 100 coins
 
+CAPTAINS' ACCOUNTS
+  Paloma, hold of 20 crates
+    Day 1: took a voyage, with 200 coins
+      Habana: buy 15 tobacco at 14
+      Caibarién: sell all tobacco at 18
+    Day 1: called at Habana, no wait, leaving 5 coins, 15 tobacco
+      buy 15 tobacco at 14: bought 15 for 195
+    Calls left as of day 1:
+      Caibarién: sell all tobacco at 18
+  Gaviota, hold of 10 crates
+    Day 1: took standing orders, with 100 coins
+      Matanzas: buy all sugar at 8
+      Habana: sell all sugar at 10
+    Day 3: called at Matanzas, no wait, leaving 33 coins, 10 sugar
+      buy all sugar at 8: bought 10 for 67, hold full
+    Day 6: called at Habana, no wait, leaving 191 coins
+      sell all sugar at 10: sold 10 for 158, none left aboard
+    Day 7: took standing orders, with 191 coins
+      Matanzas: buy all sugar at 8
+      Habana: sell all sugar at 10
+    Calls left as of day 7: all those just taken
+
 ORDERS WAITING AT HOME
   standing Gaviota
     call Matanzas

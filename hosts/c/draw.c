@@ -88,6 +88,13 @@ static void draw_market(const turns_Report *report, const turns_News *news) {
   }
 }
 
+static void print_hold(const turns_Chart *chart, int64_t coins, turns_IntList cargo) {
+  printf("%" PRId64 " coins", coins);
+  for (size_t good = 0; good < cargo.size; good++) {
+    if (cargo.data[good]) printf(", %" PRId64 " %.*s", cargo.data[good], TEXT(chart->goods.data[good]));
+  }
+}
+
 static void draw_boat(const turns_Report *report, const turns_News *news) {
   const turns_BoatNews *seen = &news->fact.boat;
   const turns_Boat *boat = &report->chart.boats.data[seen->boat];
@@ -96,11 +103,96 @@ static void draw_boat(const turns_Report *report, const turns_News *news) {
   print_name(report->chart.players.data[boat->owner].name);
   printf("at league %" PRId64 ", ", seen->league);
   print_age(report, news);
-  printf(", with %" PRId64 " coins", seen->coins);
-  for (size_t good = 0; good < seen->cargo.size; good++) {
-    if (seen->cargo.data[good]) printf(", %" PRId64 " %.*s", seen->cargo.data[good], TEXT(report->chart.goods.data[good]));
+  printf(", with ");
+  print_hold(&report->chart, seen->coins, seen->cargo);
+  putchar('\n');
+}
+
+// Prints a trade as an order file has it.
+static void print_trade(const turns_Chart *chart, const turns_Trade *trade) {
+  printf("%s ", trade->side == turns_Side_buy ? "buy" : "sell");
+  if (trade->crates == turns_max_amount) printf("all");
+  else printf("%" PRId64, trade->crates);
+  printf(" %.*s at %" PRId64, TEXT(chart->goods.data[trade->good]), trade->limit);
+}
+
+static void print_reason(const turns_Reason *reason) {
+  switch (reason->kind) {
+  case turns_Reason_not_dealt_in: printf("not dealt in here"); break;
+  case turns_Reason_hold_full: printf("hold full"); break;
+  case turns_Reason_sold_out: printf("sold out"); break;
+  case turns_Reason_too_dear: printf("too dear at %" PRId64, reason->too_dear); break;
+  case turns_Reason_too_few_coins: printf("too few coins at %" PRId64, reason->too_few_coins); break;
+  case turns_Reason_none_aboard: printf("none left aboard"); break;
+  case turns_Reason_warehouse_full: printf("warehouse full"); break;
+  case turns_Reason_too_cheap: printf("too cheap at %" PRId64, reason->too_cheap); break;
+  }
+}
+
+static void draw_outcome(const turns_Chart *chart, const turns_Outcome *outcome) {
+  printf("      ");
+  print_trade(chart, &outcome->ordered);
+  printf(": %s ", outcome->ordered.side == turns_Side_buy ? "bought" : "sold");
+  if (outcome->crates) printf("%" PRId64 " for %" PRId64, outcome->crates, outcome->coins);
+  else printf("none");
+  if (outcome->stopped.is_some) {
+    printf(", ");
+    print_reason(&outcome->stopped.value);
   }
   putchar('\n');
+}
+
+// Prints each call on one line, with its trades.
+static void draw_calls(const turns_Chart *chart, turns_CallList calls) {
+  for (size_t i = 0; i < calls.size; i++) {
+    const turns_Call *call = &calls.data[i];
+    printf("      %.*s", TEXT(chart->ports.data[call->port].name));
+    for (size_t j = 0; j < call->trades.size; j++) {
+      printf(j ? ", " : ": ");
+      print_trade(chart, &call->trades.data[j]);
+    }
+    putchar('\n');
+  }
+}
+
+static void draw_entry(const turns_Chart *chart, const turns_Entry *entry) {
+  printf("    Day %" PRId64 ": ", entry->day);
+  if (entry->event.kind == turns_Event_took) {
+    printf("took %s, with ", entry->event.took.kind == turns_Kind_voyage ? "a voyage" : "standing orders");
+    print_hold(chart, entry->coins, entry->cargo);
+    putchar('\n');
+    draw_calls(chart, entry->event.took.calls);
+    return;
+  }
+
+  const turns_Visit *visit = &entry->event.called;
+  printf("called at %.*s, ", TEXT(chart->ports.data[visit->port].name));
+  if (visit->days_waited) printf("waited %" PRId64 " day%s", visit->days_waited, visit->days_waited == 1 ? "" : "s");
+  else printf("no wait");
+  printf(", leaving ");
+  print_hold(chart, entry->coins, entry->cargo);
+  putchar('\n');
+  for (size_t i = 0; i < visit->trades.size; i++) draw_outcome(chart, &visit->trades.data[i]);
+}
+
+static void draw_account(const turns_Chart *chart, const turns_BoatAccount *account) {
+  const turns_Boat *boat = &chart->boats.data[account->boat];
+  turns_EntryList entries = account->entries;
+  printf("  %.*s, hold of %" PRId64 " crate%s", TEXT(boat->name), boat->capacity, boat->capacity == 1 ? "" : "s");
+  puts(!account->left.is_some ? ": no entries yet" : !entries.size ? ": no new entries" : "");
+  for (size_t i = 0; i < entries.size; i++) draw_entry(chart, &entries.data[i]);
+  if (!account->left.is_some) return;
+
+  const turns_CallsLeft *left = &account->left.value;
+  printf("    Calls left as of day %" PRId64 ":", left->day);
+  if (!left->calls.size) {
+    puts(" none");
+  } else if (entries.size && entries.data[entries.size - 1].event.kind == turns_Event_took) {
+    puts(" all those just taken");
+  } else {
+    putchar('\n');
+    draw_calls(chart, left->calls);
+  }
 }
 
 // Prints a route as an order file has it, so that a player can copy it. Returns whether it has calls.
@@ -110,11 +202,9 @@ static bool draw_route(const turns_Chart *chart, const char *kind, int64_t boat,
     const turns_Call *call = &calls.data[i];
     printf("    call %.*s\n", TEXT(chart->ports.data[call->port].name));
     for (size_t j = 0; j < call->trades.size; j++) {
-      const turns_Trade *trade = &call->trades.data[j];
-      printf("      %s ", trade->side == turns_Side_buy ? "buy" : "sell");
-      if (trade->crates == turns_max_amount) printf("all");
-      else printf("%" PRId64, trade->crates);
-      printf(" %.*s at %" PRId64 "\n", TEXT(chart->goods.data[trade->good]), trade->limit);
+      printf("      ");
+      print_trade(chart, &call->trades.data[j]);
+      putchar('\n');
     }
   }
   return calls.size > 0;
@@ -135,6 +225,10 @@ void draw_report(const turns_Report *report) {
   for (size_t i = 0; i < report->news.size; i++) {
     if (report->news.data[i].fact.kind == turns_Fact_boat) draw_boat(report, &report->news.data[i]);
   }
+
+  puts("\nCAPTAINS' ACCOUNTS");
+  for (size_t i = 0; i < report->accounts.size; i++) draw_account(chart, &report->accounts.data[i]);
+  if (!report->accounts.size) puts("  None.");
 
   puts("\nORDERS WAITING AT HOME");
   bool has_any = false;

@@ -28,6 +28,19 @@ awk 'BEGIN {
 for turn in 2 3 4 5; do "$CLUB" play $((turn - 1)).game $turn.game > /dev/null; done
 "$CLUB" report 5.game J20 > report.txt
 [ "$(grep -c 'berths, seen' report.txt)" = 40 ]
+[ "$(grep -c 'hold of 100 crates' report.txt)" = 4 ]
+
+# The same 400 boats in one fleet, so that each can carry the accounts of all the others.
+awk '!/^player/ || !seen++' setup.txt > fleet.txt
+{
+  printf 'game Big\nturn 1\nplayer J0\n'
+  cat orders-* | grep -Ev '^(game|turn|player|end)'
+  echo end
+} > fleet-orders.txt
+"$CLUB" new fleet.txt fleet-0.game
+"$CLUB" play fleet-0.game fleet-1.game fleet-orders.txt > /dev/null
+"$CLUB" report fleet-1.game J0 > report.txt
+[ "$(grep -c 'Day 1: took standing orders' report.txt)" = 400 ]
 
 # The largest numbers that a file can give: a million crates, got for nothing and sold for a million each.
 cat > rich.txt <<END
@@ -47,3 +60,4 @@ printf 'game Rich\nturn 1\nplayer Ana\nvoyage Paloma\ncall Mine\nbuy all gold at
 "$CLUB" play rich-0.game rich-1.game ana.txt > /dev/null
 "$CLUB" report rich-1.game Ana > report.txt
 grep -q 'today, with 1000001000000 coins$' report.txt
+grep -q 'sell all gold at 1000000: sold 1000000 for 1000000000000, none left aboard$' report.txt
