@@ -73,6 +73,9 @@ export fn Game.play(edit self, files: [List<u8>]) -> List<Verdict> {
   // Older news never replaces newer.
   claim @world.is_as_fresh_as(old @world)
 
+  // Each entry of an account is in one report at most, and none is skipped.
+  claim @world.reports_each_entry_once(old @world)
+
   claim result == (old self).check(files)
 
   // The turn is played with the orders of the accepted files, and with no others.

@@ -52,6 +52,8 @@ pub fn Account.day_aboard(self, boat: Size) -> Size { @carriers.get(boat) else 0
 
 // Orders are taken at home, so the whole account is home at once.
 pub fn Account.note_orders(edit self, day: Size, take taking: Taking, hold: Hold) {
+  claim @arrived.last() is some(entry) and @has_noted_orders(old self, entry)
+
   @bring_home(@away.size)
   @home_day = day
   @calls_left = taking.calls
@@ -60,34 +62,81 @@ pub fn Account.note_orders(edit self, day: Size, take taking: Taking, hold: Hold
 
 // `boat` is the one whose account this is.
 pub fn Account.note_call(edit self, boat: Size, day: Size, take visit: Visit, hold: Hold) {
+  claim @away.last() is some(entry) and @has_noted_call(old self, entry, boat)
+
   @away.push(Entry { day, event: :called(visit), coins: hold.coins, cargo: hold.cargo })
   @carriers[boat] = day
 }
 
-// Those of the owner's boats that are in one place pool what they carry. `places` has every boat's.
-pub fn Account.pass_on(edit self, fleet: [Size], places: [Size]) {
+// Takes the entries as far as the owner's boats do in a day. `at_noon` and `at_night` have every
+// boat's place, and `home` is a league.
+pub fn Account.travel(edit self, fleet: [Size], at_noon: [Size], at_night: [Size], home: Size) {
+  claim @has_travelled(old self, fleet, at_noon, at_night, home)
+
+  @pass_on(fleet, at_noon)
+  @pass_on(fleet, at_night)
+  @hand_in(fleet, at_night, home)
+}
+
+// Those of the owner's boats that are in one place pool what they carry.
+fn Account.pass_on(edit self, fleet: [Size], places: [Size]) {
+  claim every boat in fleet { boat < places.size }
+  claim every boat in fleet {
+    any teller in fleet {
+      places[teller] == places[boat] and (old self).day_aboard(teller) == @day_aboard(boat)
+    }
+  }
+
+  claim every boat in fleet {
+    every teller in fleet {
+      if places[teller] == places[boat] { (old self).day_aboard(teller) <= @day_aboard(boat) }
+    }
+  }
+
+  claim every boat: Size {
+    fleet.has(boat) or @day_aboard(boat) == (old self).day_aboard(boat)
+  }
+
   var newest = Map<Size, Size>()
-  for boat in fleet {
+  for at, boat in fleet {
+    invariant every place, day in newest {
+      any teller in fleet { places.get(teller) == place and @day_aboard(teller) == day }
+    }
+
+    invariant every i in 0..at {
+      fleet[i] < places.size and @day_aboard(fleet[i]) <= (newest.get(places[fleet[i]]) else 0)
+    }
+
     day = @day_aboard(boat)
     if day > (newest.get(places[boat]) else 0) { newest[places[boat]] = day }
   }
 
-  for boat in fleet {
+  for at, boat in fleet {
+    invariant every other: Size {
+      @day_aboard(other) == (old self).day_aboard(other)
+        or fleet.has(other) and newest.get(places[other]) == @day_aboard(other)
+    }
+
+    invariant every i in 0..at {
+      @day_aboard(fleet[i]) == (newest.get(places[fleet[i]]) else 0)
+    }
+
     if newest.get(places[boat]) is some(day) { @carriers[boat] = day }
   }
 }
 
 // The owner's boats that lie at home tonight hand in what they carry.
-pub fn Account.hand_in(edit self, fleet: [Size], leagues: [Size], home: Size) {
-  var newest: Size = 0
-  for boat in fleet {
-    if leagues[boat] == home { newest = max(newest, @day_aboard(boat)) }
-  }
+fn Account.hand_in(edit self, fleet: [Size], leagues: [Size], home: Size) {
+  claim @has_handed_in(old self, fleet, leagues, home)
 
+  at_home = fleet.filter(boat => leagues[boat] == home)
+  newest = at_home.map(boat => @day_aboard(boat)).max() else return
   @bring_home(@away.find_where(entry => entry.day > newest) else @away.size)
 }
 
 fn Account.bring_home(edit self, count: Size) {
+  claim @has_brought_home(old self, count)
+
   if count == 0 { return }
 
   @home_day = @away[count - 1].day
@@ -96,13 +145,118 @@ fn Account.bring_home(edit self, count: Size) {
   @calls_left.remove_range(0, count)
 }
 
+// All the entries that haven't been in an earlier turn's report.
+pub spec fn Account.entries(self) -> [Entry] { @arrived + @away }
+
+pub spec fn Account.has_noted_orders(self, before: Account, entry: Entry) -> Bool {
+  @arrived == before.entries() + [entry]
+    and @away.is_empty()
+    and @home_day == entry.day
+    and entry.event is :took(taking)
+    and @calls_left == taking.calls
+    and identical(@carriers, before.carriers)
+}
+
+// Only the boat itself carries its new entry.
+pub spec fn Account.has_noted_call(self, before: Account, entry: Entry, boat: Int) -> Bool {
+  @arrived == before.arrived
+    and @away == before.away + [entry]
+    and @home_day == before.home_day
+    and @calls_left == before.calls_left
+    and every carrier: Size {
+      @day_aboard(carrier) == if carrier == boat { entry.day } else { before.day_aboard(carrier) }
+    }
+}
+
+// Each boat of the fleet carries just what those that could reach it today did, and those at home
+// have handed that in. What any other boat carries is neither changed nor used.
+pub spec fn Account.has_travelled(
+  self,
+  before: Account,
+  fleet: [Size],
+  at_noon: [Size],
+  at_night: [Size],
+  home: Int,
+) -> Bool {
+  (every boat in fleet {
+    any teller in fleet {
+      can_pass(teller, boat, fleet, at_noon, at_night)
+        and before.day_aboard(teller) == @day_aboard(boat)
+    }
+  })
+    and (every boat in fleet {
+      every teller in fleet {
+        if can_pass(teller, boat, fleet, at_noon, at_night) {
+          before.day_aboard(teller) <= @day_aboard(boat)
+        }
+      }
+    })
+    and (every boat: Size {
+      fleet.has(boat) or @day_aboard(boat) == before.day_aboard(boat)
+    })
+    and @has_handed_in(before, fleet, at_night, home)
+}
+
+// The teller met by day one of the fleet that lies with the listener tonight. That may be either.
+spec fn can_pass(
+  teller: Int,
+  listener: Int,
+  fleet: [Size],
+  at_noon: [Size],
+  at_night: [Size],
+) -> Bool {
+  any go_between in fleet {
+    at_noon.get(teller) == at_noon.get(go_between)
+      and at_night.get(go_between) == at_night.get(listener)
+  }
+}
+
+// Entries have come home for as long as a boat of the fleet that's there carries the next one.
+spec fn Account.has_handed_in(
+  self,
+  before: Account,
+  fleet: [Size],
+  leagues: [Size],
+  home: Int,
+) -> Bool {
+  count = before.away.size - @away.size
+  @has_brought_home(before, count)
+    and (every i in 0..count { @is_aboard_at(before.away[i], fleet, leagues, home) })
+    and (@away.is_empty() or not @is_aboard_at(@away[0], fleet, leagues, home))
+}
+
+spec fn Account.is_aboard_at(
+  self,
+  entry: Entry,
+  fleet: [Size],
+  leagues: [Size],
+  league: Int,
+) -> Bool {
+  any boat in fleet {
+    leagues.get(boat) == league and entry.day <= @day_aboard(boat)
+  }
+}
+
+// The oldest `count` entries that were away have come home, in their order.
+spec fn Account.has_brought_home(self, before: Account, count: Int) -> Bool {
+  0 <= count <= min(before.away.size, before.calls_left.size)
+    and @arrived == before.arrived + before.away[..count]
+    and @away == before.away[count..]
+    and @calls_left == before.calls_left[count..]
+    and if count == 0 {
+      @home_day == before.home_day
+    } else {
+      @home_day == before.away[count - 1].day
+    }
+}
+
 // Whether each number is one of the chart's, and nothing is dated after today.
 pub spec fn Account.fits(self, chart: Chart, today: Int) -> Bool {
   (every entry in @arrived { entry.fits(chart, today) })
     and (every entry in @away { entry.fits(chart, today) })
     and (@home_day else 0) <= today
     and are_on_chart(@calls_left, chart)
-    and every _, day in @carriers { day <= today }
+    and every boat: Size { @day_aboard(boat) <= today }
 }
 
 pub spec fn Entry.fits(self, chart: Chart, today: Int) -> Bool {

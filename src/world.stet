@@ -1,9 +1,9 @@
 // The whole truth of a game, which no player sees, and the order of events in a day.
 
-part claims/fitting, claims/locality, claims/secrecy, claims/voyages
+part claims/bookkeeping, claims/fitting, claims/locality, claims/secrecy, claims/voyages
 
 import bytes { Bytes }
-import ./account { Account, Taking, Visit }
+import ./account { Account, Entry, Taking, Visit }
 import ./chart { Chart }
 import ./harbor { Harbor }
 import ./luck { Luck }
@@ -104,6 +104,7 @@ pub fn World.play_turn(edit self, orders: [Orders?]) {
   claim @is_as_fresh_as(old self)
   claim if (old self).no_news_outran_the_boats() { @no_news_outran_the_boats() }
   claim @is_turn_after(old self, orders)
+  claim @reports_each_entry_once(old self)
   claim if (old self).fits_its_chart() and every given in orders {
     if given is some(theirs) { theirs.is_on_chart(@chart) }
   } {
@@ -121,23 +122,31 @@ fn World.play_week(edit self) {
   claim @is_as_fresh_as(old self)
   claim if (old self).no_news_outran_the_boats() { @no_news_outran_the_boats() }
   claim @is_days_after(old self, 7)
+  claim @continues_accounts_of(old self)
   claim if (old self).fits_its_chart() { @fits_its_chart() }
 
   for day in 0..days_in_turn {
     invariant @is_days_after(old self, day)
+    invariant @continues_accounts_of(old self)
 
     spec eve = self
     @play_day()
     proof if eve.fits_its_chart() { day_keeps_fitting(self, eve) }
+    proof day_continues_accounts(self, eve)
+    proof continuing_adds_up(self, eve, old self)
   }
 }
 
-// Whether the orders were left at home, and then seven days were played, and nothing else happened.
-// So all that's claimed of `play_day` holds for each day of a turn.
+// Whether the orders were left at home, the entries of the last reports were put away, and then
+// seven days were played, and nothing else happened. So all that's claimed of `play_day` holds for
+// each day of a turn.
 pub spec fn World.is_turn_after(self, before: World, orders: [Orders?]) -> Bool {
   any waiting: List<Instructions> {
     sailing.are_left(waiting, before.instructions, orders, before.chart)
-      and @is_days_after(World { ..before, instructions: waiting }, 7)
+      and any accounts: List<Account> {
+        are_put_away(accounts, before.accounts)
+          and @is_days_after(World { ..before, instructions: waiting, accounts }, 7)
+      }
   }
 }
 
@@ -201,6 +210,9 @@ fn World.play_day(edit self) {
   // Each market and boat ends the day as its own harbor leaves it, or as it sails.
   spec dawn = (old self).next_dawn()
   claim (old self).next_dawn() returns _ and @has_worked_from(dawn)
+
+  // Each account is true, and travels only aboard its owner's boats.
+  claim @has_kept_accounts(dawn, old self)
 
   // No other player's orders can move my boats.
   claim @has_obeyed_orders(old self) by { boats_follow_their_calls(self, dawn) }
@@ -272,6 +284,9 @@ fn World.begin_day(edit self) {
       )
   }
 
+  claim @accounts.size == old @accounts.size
+  claim every boat in 0..@accounts.size { @has_entered_orders(old self, boat) }
+
   @day += 1
   for boat, edit course in @courses {
     kind = course.take_orders(edit @instructions[boat], @chart.home_of(boat)) else continue
@@ -290,6 +305,9 @@ fn World.sail_and_trade(edit self) {
 
   claim @has_worked_from(dawn)
   claim @has_odds_of(dawn)
+
+  claim @accounts.size == dawn.accounts.size
+  claim every boat, account in @accounts { @has_entered_call(account, dawn, boat) }
 
   drawn = @luck()
   queues = List.filled_by(@markets.size, port => @queue_at(port))
@@ -357,15 +375,16 @@ fn World.meet_at_sea(edit self, at_dawn: [Size]) {
 
 // Accounts change hands at the same two meetings as news does, but only within a fleet.
 fn World.carry_accounts(edit self, at_dawn: [Size]) {
+  claim @accounts.size == old @accounts.size
+  claim every boat, written in old @accounts { @has_carried(written, at_dawn, boat) }
+
   at_noon = @places_at_noon(at_dawn)
   at_night = @leagues()
   for boat, edit account in @accounts {
     if account.away.is_empty() { continue }
 
     fleet = @chart.boats_of(@chart.boats[boat].owner)
-    account.pass_on(fleet, at_noon)
-    account.pass_on(fleet, at_night)
-    account.hand_in(fleet, at_night, @chart.home_of(boat))
+    account.travel(fleet, at_noon, at_night, @chart.home_of(boat))
   }
 }
 

@@ -34,9 +34,14 @@ pub spec fn World.has_fitting_news(self) -> Bool {
 }
 
 pub spec fn World.has_fitting_accounts(self) -> Bool {
-  @accounts.size == @courses.size and every boat, account in @accounts {
-    account.fits(@chart, @day) and account.is_in_step(boat, @courses[boat].calls)
-  }
+  @accounts.size == @courses.size
+    and every boat, account in @accounts { @has_fitting_account(account, boat) }
+}
+
+spec fn World.has_fitting_account(self, account: Account, boat: Size) -> Bool {
+  account.fits(@chart, @day)
+    and @courses.get(boat) is some(course)
+    and account.is_in_step(boat, course.calls)
 }
 
 pub spec fn World.fits_logbook(self, logbook: Logbook) -> Bool {
@@ -67,4 +72,54 @@ proof fn day_keeps_fitting(dusk: World, eve: World) {
   prove every boat in 0..dusk.courses.size { are_on_chart(dusk.courses[boat].calls, dusk.chart) }
   prove dusk.has_fitting_state()
   prove every logbook in dusk.logbooks { dusk.fits_logbook(logbook) }
+
+  dawn = eve.next_dawn()
+  prove dusk.has_kept_accounts(dawn, eve)
+  prove dawn.is_morning_after(eve)
+  prove every written: Account {
+    every boat in 0..dusk.accounts.size {
+      if dusk.has_kept_account(written, dawn, eve, boat) {
+        dusk.has_fitting_account(dusk.accounts[boat], boat)
+      }
+    }
+  } by {
+    if dusk.has_kept_account(written, dawn, eve, boat) {
+      orders_keep_fitting(dawn, eve, boat)
+      call_keeps_fitting(dusk, written, dawn, boat)
+      travel_keeps_fitting(dusk, written, dawn.leagues(), boat)
+    }
+  }
+
+  prove dusk.has_fitting_accounts()
+}
+
+spec fn World.is_morning_after(self, eve: World) -> Bool {
+  @chart == eve.chart
+    and @day == eve.day + 1
+    and @holds == eve.holds
+    and @courses.size == eve.courses.size
+    and every boat, course in @courses {
+      eve.chart.home_of(boat) returns _
+        and boat < eve.instructions.size
+        and course.calls
+          == eve.courses[boat].calls_with(eve.instructions[boat], eve.chart.home_of(boat))
+    }
+}
+
+proof fn orders_keep_fitting(dawn: World, eve: World, boat: Size) {
+  require eve.has_fitting_state(), eve.has_fitting_accounts(), dawn.is_morning_after(eve)
+  require dawn.has_entered_orders(eve, boat)
+  claim dawn.has_fitting_account(dawn.accounts[boat], boat)
+}
+
+proof fn call_keeps_fitting(dusk: World, written: Account, dawn: World, boat: Size) {
+  require dusk.has_fitting_state(), dusk.chart == dawn.chart, dusk.day == dawn.day
+  require dusk.has_entered_call(written, dawn, boat),
+    dawn.has_fitting_account(dawn.accounts[boat], boat)
+  claim dusk.has_fitting_account(written, boat)
+}
+
+proof fn travel_keeps_fitting(dusk: World, written: Account, at_dawn: [Size], boat: Size) {
+  require dusk.has_carried(written, at_dawn, boat), dusk.has_fitting_account(written, boat)
+  claim dusk.has_fitting_account(dusk.accounts[boat], boat)
 }

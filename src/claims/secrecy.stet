@@ -95,18 +95,26 @@ spec fn World.shows_all_of(self, logbook: Logbook, league: Int) -> Bool {
 }
 
 // `evenings` has a game's world on each evening from its first, and `waiting` the orders that lay
-// at home the next morning, whatever they were. Every piece of news, aboard or at home, is just
-// what could be seen on the evening of its date.
-pub proof fn news_was_true_on_its_date(evenings: [World], waiting: [List<Instructions>]) {
-  require evenings.size == waiting.size + 1
+// at home the next morning and `kept` the accounts, whatever they were. Every piece of news, aboard
+// or at home, is just what could be seen on the evening of its date.
+pub proof fn news_was_true_on_its_date(
+  evenings: [World],
+  waiting: [List<Instructions>],
+  kept: [List<Account>],
+) {
+  require evenings.size == waiting.size + 1, kept.size == waiting.size
   require evenings[0].day == 0 and evenings[0].knows_only_what_it_sees()
   require every day in 0..waiting.size {
-    evenings[day + 1].is_day_after(World { ..evenings[day], instructions: waiting[day] })
+    evenings[day + 1].is_day_after(World {
+      ..evenings[day],
+      instructions: waiting[day],
+      accounts: kept[day],
+    })
   }
 
   claim every day, world in evenings { world.day == day and world.remembers_truly(evenings) }
 
-  truth_lasts(evenings, waiting, evenings.size)
+  truth_lasts(evenings, waiting, kept, evenings.size)
 }
 
 spec fn World.remembers_truly(self, evenings: [World]) -> Bool {
@@ -122,11 +130,20 @@ spec fn is_true(logbook: Logbook, evenings: [World]) -> Bool {
   }
 }
 
-proof fn truth_lasts(evenings: [World], waiting: [List<Instructions>], days: Int) {
-  require evenings.size == waiting.size + 1, 1 <= days <= evenings.size
+proof fn truth_lasts(
+  evenings: [World],
+  waiting: [List<Instructions>],
+  kept: [List<Account>],
+  days: Int,
+) {
+  require evenings.size == waiting.size + 1, kept.size == waiting.size, 1 <= days <= evenings.size
   require evenings[0].day == 0 and evenings[0].knows_only_what_it_sees()
   require every day in 0..waiting.size {
-    evenings[day + 1].is_day_after(World { ..evenings[day], instructions: waiting[day] })
+    evenings[day + 1].is_day_after(World {
+      ..evenings[day],
+      instructions: waiting[day],
+      accounts: kept[day],
+    })
   }
 
   claim every day in 0..days {
@@ -134,9 +151,9 @@ proof fn truth_lasts(evenings: [World], waiting: [List<Instructions>], days: Int
   }
 
   if days > 1 {
-    truth_lasts(evenings, waiting, days - 1)
+    truth_lasts(evenings, waiting, kept, days - 1)
     truth_lasts_a_day(
-      World { ..evenings[days - 2], instructions: waiting[days - 2] },
+      World { ..evenings[days - 2], instructions: waiting[days - 2], accounts: kept[days - 2] },
       evenings[days - 1],
       evenings,
     )
