@@ -557,7 +557,16 @@ test "over a player's reports, each account adds up, with nothing repeated or mi
       for account in report.accounts {
         expect start.boats[account.boat].owner == player
         edit tally = tallies[account.boat]
-        for entry in account.entries { tally.add(entry) }
+        for entry in account.entries {
+          tally.add(entry)
+
+          // Nothing comes home faster than a boat could bring it.
+          if entry.event is :called(visit) {
+            distance = (start.ports[visit.port].league - start.homes[player].league).abs()
+            expect entry.day + distance <= report.day
+          }
+        }
+
         expect (account.left?.calls else []) == tally.calls
 
         // A boat that's home tonight has handed in everything.

@@ -95,6 +95,16 @@ spec fn World.has_carried(self, written: Account, at_dawn: [Size], boat: Int) ->
     )
 }
 
+// No entry is stranded: when a boat lies at home, so does all of its account. So a save can't keep
+// the entries of a boat that keeps coming home.
+pub proof fn homecoming_leaves_nothing_away(dusk: World, eve: World, boat: Size) {
+  require dusk.is_day_after(eve), eve.fits_its_chart(), boat < eve.accounts.size
+  claim if dusk.chart.is_home_of(boat, dusk.league_of(boat)) { dusk.accounts[boat].away.is_empty() }
+
+  day_keeps_fitting(dusk, eve)
+  prove dusk.has_kept_accounts(eve.next_dawn(), eve)
+}
+
 // Whether each account has lost the entries that were home, and nothing else.
 spec fn are_put_away(accounts: [Account], before: [Account]) -> Bool {
   accounts.size == before.size and every boat, account in accounts {
