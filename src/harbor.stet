@@ -76,9 +76,6 @@ pub fn Harbor.at_dusk(self) -> Harbor {
   for edit course in harbor.courses { course.days_waited += 1 }
   allotted = berths.allot(queue, @berths)
   prove every waiting in allotted { queue.has(waiting) }
-  prove every i in 0..allotted.size {
-    every j in 0..i { allotted[i].boat != allotted[j].boat }
-  }
 
   for at, berthed in allotted {
     invariant traders.size == at

@@ -223,6 +223,7 @@ pub fn trade(edit stalls: [Stall], edit holds: [Hold], traders: [Trader]) -> Lis
   var outcomes = traders.map(trader => trader.trades.map(ordered => Outcome { ordered }))
   var is_busy = true
   while is_busy {
+    // After every round, the outcomes so far account for all that has changed in the holds.
     invariant are_told_truly(outcomes, traders, holds, old holds)
     invariant is_busy or every at, trader in traders {
       trader.boat < holds.size and not holds[trader.boat].can_deal_any(stalls, outcomes[at])

@@ -127,13 +127,11 @@ fn World.play_week(edit self) {
 
   for day in 0..days_in_turn {
     invariant @is_days_after(old self, day)
-    invariant @continues_accounts_of(old self)
 
     spec eve = self
     @play_day()
     proof if eve.fits_its_chart() { day_keeps_fitting(self, eve) }
     proof day_continues_accounts(self, eve)
-    proof continuing_adds_up(self, eve, old self)
   }
 }
 

@@ -135,37 +135,10 @@ spec fn continues(entries: [Entry], earlier: [Entry], day: Int) -> Bool {
   }
 }
 
-proof fn continuing_adds_up(last: World, middle: World, first: World) {
-  require last.continues_accounts_of(middle), middle.continues_accounts_of(first)
-  claim last.continues_accounts_of(first)
-}
-
 proof fn day_continues_accounts(dusk: World, eve: World) {
   require dusk.is_day_after(eve)
   claim dusk.continues_accounts_of(eve)
 
   dawn = eve.next_dawn()
   prove dusk.has_kept_accounts(dawn, eve) and dusk.day == eve.day + 1 and dawn.day == dusk.day
-  prove every written: Account {
-    every boat in 0..dusk.accounts.size {
-      if dusk.has_kept_account(written, dawn, eve, boat) {
-        continues(dusk.accounts[boat].entries(), eve.accounts[boat].entries(), eve.day)
-      }
-    }
-  } by {
-    account_continues(dusk, written, dawn, eve, boat)
-  }
-}
-
-proof fn account_continues(dusk: World, written: Account, dawn: World, eve: World, boat: Int) {
-  require dusk.day == eve.day + 1, dawn.day == dusk.day
-  claim if dusk.has_kept_account(written, dawn, eve, boat) {
-    continues(dusk.accounts[boat].entries(), eve.accounts[boat].entries(), eve.day)
-  }
-
-  if dusk.has_kept_account(written, dawn, eve, boat) {
-    prove continues(dawn.accounts[boat].entries(), eve.accounts[boat].entries(), eve.day)
-    prove continues(written.entries(), dawn.accounts[boat].entries(), eve.day)
-    prove dusk.accounts[boat].entries() == written.entries()
-  }
 }

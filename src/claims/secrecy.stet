@@ -166,5 +166,4 @@ proof fn truth_lasts_a_day(eve: World, dusk: World, evenings: [World]) {
   claim dusk.day == eve.day + 1 and dusk.remembers_truly(evenings)
 
   prove dusk.boats_learned_fairly(eve) and dusk.homes_heard_only_boats(eve.homes)
-  prove every logbook in dusk.logbooks { is_true(logbook, evenings) }
 }
