@@ -33,10 +33,28 @@ Ports lie along one coast, and each boat carries its own cargo and coins. A turn
 5. **Towns** make or use up some of their stock.
 6. **News.** Each boat notes its place, cargo and coins, and the market if it lies at a port. Boats in the same place share their logbooks, and tell them to the players whose home it is. Everyone keeps the newest news of each port and boat, with the date on which it was seen.
 
+### The captains' accounts
+A boat makes an entry when it takes its orders, and for each call. Boats of one owner pass each other their entries whenever they exchange news, and hand them in when they spend a night at home. An entry for taking orders is home at once. Rivals never carry entries, so news of a boat may be newer than its account.
+
+For each of the player's boats, a report has the entries that first came home in that turn, and the calls that the boat had left after the newest one ever to come:
+
+    Paloma, hold of 5 crates
+      Day 3: called at Matanzas, no wait, leaving 88 coins, 3 sugar
+        buy 5 sugar at 5: bought 3 for 12, too dear at 6
+      Calls left as of day 3:
+        Habana: sell all sugar at 18
+
+A trade that falls short, or is for `all`, gives the first reason that holds once the day's trading at the port is over, before the town's change. A price in a reason is that of the next crate.
+
+- **Buying:** not dealt in here, hold full, sold out, too dear, too few coins.
+- **Selling:** not dealt in here, none left aboard, warehouse full, too cheap.
+
+An entry is in one turn's report only, so keep your reports. A game that was saved before there were accounts plays on, with accounts that begin empty. The older program can't read what this one saves.
+
 ## Files
 Files are UTF-8 text. A name is one word, `#` starts a comment, indents don't matter, and the last line is `end`. Crates, coins, prices and leagues go up to 1,000,000.
 
-A file is refused whole, with its line, if it stops before its `end` or has a line that doesn't fit the forms below, such as an unknown word or name, a number out of range or a rival's boat. So is an order file for another game or turn, and any file with a wiped stretch, a stray line break or another control character inside a line, even in a comment. Players type these files, so they have no checksum, and **damage that leaves good orders isn't caught.** A changed digit, a lost line or a line that has become a comment is obeyed as it reads. Of the 2,536 one-bit changes to [ana-1.txt](examples/norte/ana-1.txt), 34 are accepted as different orders, and 22 of those change the game in that turn.
+A file is refused whole, with its line, if it stops before its `end` or has a line that doesn't fit the forms below, such as an unknown word or name, a number out of range or a rival's boat. So is an order file for another game or turn, and any file with a wiped stretch, a stray line break or another control character inside a line, even in a comment. Players type these files, so they have no checksum, and **damage that leaves good orders isn't caught.** A changed digit, a lost line or a line that has become a comment is obeyed as it reads. Of the 2,536 one-bit changes to [ana-1.txt](examples/norte/ana-1.txt), 34 are accepted as different orders, and 22 of those change more than the accounts in that turn.
 
 An order file:
 
@@ -77,7 +95,7 @@ out/turns.h describes each type, and [hosts/c/club.c](hosts/c/club.c) uses every
 | `turns_Game_new(setup)` | A game, or the mistake in the setup |
 | `turns_Game_check(&game, files)` | A verdict on each order file: accepted, replaced, conflicting or refused |
 | `turns_Game_play(&game, files)` | The same verdicts, having played the turn |
-| `turns_Game_report(&game, player)` | The chart, the dated news at that player's home, and their waiting orders |
+| `turns_Game_report(&game, player)` | The chart, the dated news at that player's home, their waiting orders, and their boats' accounts |
 | `turns_Game_find_player(&game, name)` | The number of the player with that name |
 | `turns_Game_save(&game)`, `turns_Game_load(bytes)` | The game as bytes with a checksum, and back |
 | `turns_Game_chart(&game)`, `turns_Game_turn(&game)` | What everyone knows (the names, leagues, homes, berths and sizes of holds), and the next turn's number |
@@ -86,18 +104,21 @@ out/turns.h describes each type, and [hosts/c/club.c](hosts/c/club.c) uses every
 Free each result with its `turns_drop_…` function. Ports, goods, players and boats are numbered by their places in the chart.
 
 ## What's proved
-These hold for every call that returns. The rules for a day are claimed of `World.play_day`, in the terms of [src/claims/](src/claims/). `Game.play` is proved to leave the accepted orders at home, play seven such days, and do nothing else.
+These hold for every call that returns. The rules for a day are claimed of `World.play_day`, in the terms of [src/claims/](src/claims/). `Game.play` is proved to leave the accepted orders at home, put away the entries of the last reports, play seven such days, and do nothing else.
 
 - **Arrival order.** Playing the same files in any order, or with second copies, leaves exactly the same game.
 - **Verdicts.** `check` and `play` give the same verdicts. Each is the right one for the revisions among that player's readable files, and none depends on any news. A player's waiting orders change just as their accepted file says, or not at all if they have none. So nothing of a refused file is obeyed.
 - **Sailing.** Each morning, a boat that's free at home takes its waiting voyage, or else its standing orders. It then sails a league toward its next call or its home, or waits for a berth, or makes the call. Other players can keep it waiting and trade against it, but can't send it anywhere.
 - **Berths.** Of the boats that are at a port for a call, as many get in as there are berths, and none gets in ahead of one that has waited longer. A wait grows by one each day, and ends at the berth.
 - **Trade.** A boat's cargo and coins change only at a berth, by no more crates than its call orders, and never for worse than its limits. It goes on until no more can be done. Each deal of a crate is at the quoted price and within the boat's purse. No boat ever carries more than the chart says that it can. A port's stock changes only by the crates that boats take or leave, and then by its town's draw, as far as the warehouse allows.
-- **Reports.** A report has all the news that's at the player's home, their own waiting orders, the chart and the date. It depends on nothing else. Those orders change during a turn only when their boat is at home to take them.
+- **Reports.** A report has all the news that's at the player's home, their own waiting orders, what has come home of their own boats' accounts, the chart and the date. It depends on nothing else. Those orders change during a turn only when their boat is at home to take them.
 - **News travels only aboard.** Each day, a boat learns only what it sees that evening, or hears word for word from a boat that it crosses or lies with. A home learns only what's in the logbook of a boat that lies in its port. None of that is held back, and nobody knows anything sooner than a boat could have brought it.
 - **Facts carry no other news.** However two games with the same setup differ elsewhere, if a place has the same market, boats and waiting orders in both, its market and those boats end the day the same. The day's draws don't depend on anything that was played.
 - **News is true.** From a new game on, every piece of news is just what could be seen on the evening of its date.
 - **Freshness.** No turn leaves a boat or a home with older news on any subject than it had.
+- **Accounts are true.** A boat makes an entry for each taking of orders and each call, and for nothing else. It has the right day, calls, port, wait, coins and cargo. A boat's coins and cargo change by just the trades that its entries list. A trade that falls short gives the first reason that holds when the port's trading is over, with the quoted price, and one that does its number of crates gives none.
+- **Accounts travel only in their fleet.** A boat carries just the entries that it made, or that its owner's boats passed it when they met. Entries come home, oldest first, when one of those boats lies there with them, or when their own boat takes orders there. A boat that's home leaves none of its entries away. No report has a rival's account.
+- **Each entry is reported once.** A turn's report and the entries still away are, in order, those that were away before the turn and then the new ones. The calls left in a report are just those that the boat has made since, and then those that it's still on.
 - **Saving.** Every game that's saved can be loaded, and is then the same game, so all of the above holds from week to week.
 - **Order files.** Reading one never panics, and it can only give orders to the boats of the player that it names.
 
@@ -106,13 +127,14 @@ The proofs begin with the orders and the setup as they were read, and end with t
 ## What's only tested
 - **Reading files:** that the orders and the setup are what their text says, that two files which say the same thing count as copies, and that a file is refused if it's cut short or wiped, is for another game or turn, or has a line that doesn't fit. Damage that leaves good orders isn't caught at all (see Files).
 - **Starting a game** with the setup's chart, stocks and purses, and each boat at home.
-- **The prices that a port quotes,** and that nothing but its deals adds to a boat's coins.
+- **The prices that a port quotes,** and that the coins for a trade are the sum of its crates' prices.
+- **Accounts:** that a trade of `all` has a reason even after a million crates, that an older save opens with empty accounts, and the size of a save.
 - **Who goes first:** that the draw settles ties for a berth, that the draws are fair, that cargo is shared evenly, and that a call's trades are tried in their order.
 - **The order of a report's lists,** refusing a save whose bytes were damaged, and the C caller, including what it draws.
 
-Random games are also compared, verdict by verdict and report by report, with a plain model of the rules, and saved and loaded between turns. They have revisions, copies, conflicts and spoiled files, ports and routes in any order, goods that a port lacks, and trades of `all`.
+Random games are also compared, verdict by verdict and report by report, with a plain model of the rules, and saved and loaded between turns. They have revisions, copies, conflicts and spoiled files, ports and routes in any order, goods that a port lacks, and trades of `all`. Other random games check, from the reports alone, that each account adds up, with no entry repeated, missing or home too soon.
 
 ## What's checked at run time
-`load` refuses a save that doesn't fit its chart, or has news that outran the boats. It can't tell whether a forged save's news is true, or its names and numbers are ones that a game could have. Indexes and sums that aren't proved are checked as they run, and a failed check aborts the caller unless it uses `turns_TRY`.
+`load` refuses a save that doesn't fit its chart, has news that outran the boats, or has an account that's out of step with its boat's calls. It can't tell whether a forged save's news and entries are true, or its names and numbers are ones that a game could have. Indexes and sums that aren't proved are checked as they run, and a failed check aborts the caller unless it uses `turns_TRY`.
 
 A turn with 100 players, 400 boats and 40 ports takes about a second and 110 MB.
