@@ -1,7 +1,9 @@
 # Notes
 
 ## Open questions
-- **Is a trade of exactly 1000000 crates a trade of `all`?** It is today, so it gives a reason even if all its crates are traded. Saved games don't tell the two apart, and two files that differ only in that count as copies.
+- **Should a wait that home hasn't heard of count toward a due day?** Counting from where the boat really is would give that wait away, against rule 2. So a due day counts only the waits in entries that have come home. A late sighting of the boat elsewhere doesn't move it either, since a sighting doesn't say which calls were made.
+- **When is an overdue boat due?** The ticket doesn't say. It's due tomorrow, which is the soonest that it can come, and never on a day that's past.
+- **When is a boat due that was away when its game was saved without accounts?** Home has no record of its calls, and where it really is mustn't show (rule 2). So it has no due day, unless it lies at home, until one of its entries comes home.
 
 ## Rules that must always hold
 1. The order in which our files arrive never changes the result, and nor does a second copy of one.
@@ -17,6 +19,8 @@
 11. Over my reports, every entry of my boats' accounts that reaches home appears exactly once, with no earlier entry of that boat missing.
 12. An account is true and adds up: an entry's coins and cargo are those of the boat's previous entry, changed by just the trades that it lists.
 13. My report shows no entry that my own boats haven't carried home, and none of a rival's.
+14. My boat never gets home from a voyage or a round before the day on which it was due.
+15. If my boat waits for no berth on a voyage or a round, it gets home on just that day.
 
 ## Other rules
 - Names match exactly, with their capitals and accents, but an accent may be stored with its letter or after it. No two boats share a name, even in different fleets, and no two ports share a league.
@@ -45,3 +49,6 @@
 - A report has the entries that first came home in the turn just played, and the calls that each boat had left after its newest entry to have come home in any turn.
 - A game that was saved before boats kept accounts plays on, with accounts that begin empty on that day.
 - A save doesn't keep growing while the boats keep coming home.
+- A trade of exactly 1000000 crates is a trade of `all`. It gives a reason even if all its crates are traded, and two files that differ only in that count as copies.
+- A report has the day on which each of the player's boats is due home: the evening on which it lies at its home port with no calls left. It counts a day for each league and each call of the voyage or round that the boat is on, and nothing for orders that are waiting.
+- A boat that lies at its home port is counted from the report's own day. So it's due on that day just if it has no calls left, and is then drawn as "home now".
