@@ -174,6 +174,19 @@ pub spec fn Course.has_sailed_from(self, dawn: Course, chart: Chart, home: Int) 
       }
 }
 
+// The days that a boat needs to make its calls and get home, if it waits no more for a berth. It's
+// an i128 so that an older save can be counted before it has been checked.
+pub fn Course.days_to_home(self, chart: Chart, home: Size) -> i128 {
+  var days: i128 = 0, league = @league
+  for call in @calls {
+    next = chart.ports[call.port].league
+    days += (next - league).abs() + 1
+    league = next
+  }
+
+  days + (home - league).abs()
+}
+
 // Whether a boat has spent the day waiting for a berth.
 pub spec fn Course.has_waited(self, dawn: Course) -> Bool {
   @league == dawn.league and @calls == dawn.calls and @days_waited == dawn.days_waited + 1

@@ -51,3 +51,18 @@ test "a boat sails a league a day to its call, and home when it has none" {
     expect course.league == league
   }
 }
+
+test "the way home takes a day for each league and each call" {
+  (league, ports, home, days) = each(
+    (0, "", 0, 0),
+    (7, "", 2, 5),
+    (0, "0", 0, 1),
+    (0, "1", 0, 5),
+    (2, "11", 0, 4),
+    (5, "12", 0, 21),
+    (2, "0120", 2, 26),
+  )
+
+  calls = ports.bytes.map(digit => Call { port: digit - '0' })
+  expect Course { league, calls }.days_to_home(read_setup(coast).chart, home) == days
+}
