@@ -15,6 +15,16 @@ pub type Event = took(Taking) | called(Visit)
 // What a boat did on `day`, with its coins and its crates of each good just afterwards.
 pub data Entry { day: Size, event: Event, coins: Size, cargo: List<Size> }
 
+// The days that the boats spent waiting for the berths of these entries.
+pub fn days_waited_in(entries: [Entry]) -> i128 {
+  var days: i128 = 0
+  for entry in entries {
+    if entry.event is :called(visit) { days += visit.days_waited }
+  }
+
+  days
+}
+
 // Each entry is kept once, however many boats carry it, and only until its turn's report is past.
 pub data Account {
   // The entries that have come home in this turn, and those that haven't yet, oldest first. Those
@@ -28,6 +38,8 @@ pub data Account {
   // Boats pass on all that they carry, so one that has an entry has all those before it. This has
   // the day of the newest that each was given.
   carriers: Map<Size, Size> = Map(),
+  // The day on which the boat ends `calls_left` at home, if it waits for none of their berths.
+  due_day: Size? = none,
 }
 
 // The calls that a boat had still to make just after its entry of `day`.
@@ -50,13 +62,15 @@ pub fn Account.at_home(self, boat: Size) -> BoatAccount {
 // A boat carries the entries that are away up to this day.
 pub fn Account.day_aboard(self, boat: Size) -> Size { @carriers.get(boat) else 0 }
 
-// Orders are taken at home, so the whole account is home at once.
-pub fn Account.note_orders(edit self, day: Size, take taking: Taking, hold: Hold) {
+// Orders are taken at home, so the whole account is home at once. They take `days` days, counting
+// this one.
+pub fn Account.note_orders(edit self, day: Size, take taking: Taking, days: Size, hold: Hold) {
   claim @arrived.last() is some(entry) and @has_noted_orders(old self, entry)
 
   @bring_home(@away.size)
   @home_day = day
   @calls_left = taking.calls
+  @due_day = day + days - 1
   @arrived.push(Entry { day, event: :took(taking), coins: hold.coins, cargo: hold.cargo })
 }
 
@@ -140,6 +154,7 @@ fn Account.bring_home(edit self, count: Size) {
   if count == 0 { return }
 
   @home_day = @away[count - 1].day
+  if @due_day is some(day) { @due_day = Size(day + days_waited_in(@away[..count])) }
   @arrived.extend(@away[..count])
   @away.remove_range(0, count)
   @calls_left.remove_range(0, count)

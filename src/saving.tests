@@ -1,4 +1,4 @@
-import ./account { Account, Taking, Visit }
+import ./account { Account, Taking, Visit, days_waited_in }
 import ./inbox { orders_by_player }
 import ./market { Hold, Outcome, Trade }
 import ./news { BoatNews, MarketNews }
@@ -107,6 +107,34 @@ test "a game that was saved before boats kept accounts opens them empty" {
   world = load(before_accounts)
   calls_left = world.courses[0].calls
   expect world.day == 7 and calls_left.map(call => call.port) == [1, 0, 2]
-  expect world.accounts == [Account { calls_left }, Account {}, Account {}]
+  expect world.accounts == [Account { calls_left, due_day: 28 }, Account {}, Account {}]
   expect load(save(world)) == world
+}
+
+// The program that kept no due days saved this after two turns. Each boat has six calls at Gibara,
+// which has one berth, and Ana's two called at Habana first.
+const before_due_days: [u8] = embed "../tests/saves/before-due-days.game"
+
+test "a game that was saved without due days gets those that home could have counted" {
+  world = load(before_due_days)
+  expect world.accounts.all(account => account.arrived.is_empty())
+  expect world.accounts.all(account => days_waited_in(account.away) > 0)
+  expect world.courses.any(course => course.days_waited > 0)
+
+  // Home has heard only that Paloma waited a day at Habana.
+  expect world.accounts.map(account => account.due_day) == [20, 19, 18]
+  expect load(save(world)) == world
+}
+
+test "an older save with a changed byte and a good checksum is refused or fits, and never panics" {
+  set_time_limit(120s)
+
+  end = before_due_days.size - checksum_size
+  for at in mark.size..end {
+    var changed = copy before_due_days[..end]
+    changed[at] ^= 0x10
+    changed.put_le32(crc32(0, changed))
+    world = load(changed) catch :damaged { continue }
+    expect fits_its_chart(world)
+  }
 }

@@ -3,7 +3,7 @@
 part claims/bookkeeping, claims/fitting, claims/locality, claims/secrecy, claims/voyages
 
 import bytes { Bytes }
-import ./account { Account, Entry, Taking, Visit }
+import ./account { Account, Entry, Taking, Visit, days_waited_in }
 import ./chart { Chart }
 import ./harbor { Harbor }
 import ./luck { Luck }
@@ -35,11 +35,61 @@ pub data World {
 
 pub World is Bytes {
   is_saved = true
+  version = 3
+
+  fn upgrade(take old: WorldV2) -> World {
+    World {
+      accounts: List.filled_by(old.accounts.size, boat => {
+        Account { ..old.accounts[boat], due_day: old.due_day(boat) }
+      }),
+      chart: old.chart,
+      seed: old.seed,
+      day: old.day,
+      markets: old.markets,
+      instructions: old.instructions,
+      courses: old.courses,
+      holds: old.holds,
+      logbooks: old.logbooks,
+      homes: old.homes,
+    }
+  }
+}
+
+// A world as it was saved before accounts had due days.
+data WorldV2 {
+  chart: Chart,
+  seed: Int,
+  day: Size,
+  markets: List<List<Stall>>,
+  instructions: List<Instructions>,
+  courses: List<Course>,
+  holds: List<Hold>,
+  logbooks: List<Logbook>,
+  accounts: List<Account>,
+  homes: List<Logbook>,
+}
+
+// Such a save doesn't say where a boat was at its newest entry to have come home. But only waits
+// have held it back since, so without those its own course gives the same day. It's none for a boat
+// that's free at home, and for one that doesn't fit the chart, which `load` then refuses.
+fn WorldV2.due_day(self, boat: Size) -> Size? {
+  course = try @courses.get(boat)
+  owner = try @chart.players.get(try @chart.boats.get(boat)?.owner)
+  home = try @chart.ports.get(owner.home)?.league
+  if course.league == home and course.calls.is_empty() { return none }
+  if course.calls.any(call => call.port >= @chart.ports.size) { return none }
+
+  unheard = days_waited_in(try @accounts.get(boat)?.away) + course.days_waited
+  Size.of(@day + course.days_to_home(@chart, home) - unheard)
+}
+
+pub WorldV2 is Bytes {
+  is_saved = true
   version = 2
 
   // The accounts begin empty, with the calls that the boats are on.
-  fn upgrade(take old: WorldV1) -> World {
-    World {
+  fn upgrade(take old: WorldV1) -> WorldV2 {
+    WorldV2 {
       accounts: old.courses.map(course => Account { calls_left: course.calls }),
       chart: old.chart,
       seed: old.seed,
@@ -287,8 +337,10 @@ fn World.begin_day(edit self) {
 
   @day += 1
   for boat, edit course in @courses {
-    kind = course.take_orders(edit @instructions[boat], @chart.home_of(boat)) else continue
-    @accounts[boat].note_orders(@day, Taking { kind, calls: course.calls }, @holds[boat])
+    home = @chart.home_of(boat)
+    kind = course.take_orders(edit @instructions[boat], home) else continue
+    days = Size(course.days_to_home(@chart, home))
+    @accounts[boat].note_orders(@day, Taking { kind, calls: course.calls }, days, @holds[boat])
   }
 }
 
