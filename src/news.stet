@@ -39,6 +39,14 @@ pub fn Logbook.new() -> Logbook {
 
 pub fn Logbook.about(self, subject: Subject) -> read News? { @latest.get(subject) }
 
+// Whether the latest news of a boat is that it lay at this league on this day.
+pub fn Logbook.has_seen(self, boat: Size, league: Size, day: Size) -> Bool {
+  @about(:boat(boat)) is some(news)
+    and news.day == day
+    and news.fact is :boat(seen)
+    and seen.league == league
+}
+
 pub fn Logbook.all(self, test: fn(News) -> Bool) -> Bool {
   claim result == every subject: Subject {
     if @about(subject) is some(news) { test(news) }

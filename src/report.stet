@@ -1,9 +1,9 @@
 // What one player is told. Nothing else about the world leaves the library but the saved game.
 
-import ./account { BoatAccount }
+import ./account { Account, BoatAccount }
 import ./chart { Chart }
 import ./news { Logbook, News, Subject }
-import ./sailing { Instructions }
+import ./sailing { Course, Instructions }
 import ./world { World, turn_after }
 
 pub data Report {
@@ -20,9 +20,18 @@ pub data Report {
   orders: List<BoatOrders>,
   // What has come home of the account of each of the player's own boats, in the chart's order.
   accounts: List<BoatAccount>,
+  // When each of the player's own boats is due home, in the same order.
+  homecomings: List<Homecoming>,
 }
 
 pub data BoatOrders { boat: Size, waiting: Instructions }
+
+// `due` is none only for a boat that has been away since before its game kept accounts.
+pub data Homecoming { boat: Size, due: Due? }
+
+// The evening on which a boat lies at home with no calls left, and the turn of the next morning.
+// The day is the report's own just if the boat is home now, and is otherwise later.
+pub data Due { day: Size, turn: Size }
 
 pub fn report_for(world: World, player: Size) -> Report {
   claim result.tells_home(world, player)
@@ -34,6 +43,7 @@ pub fn report_for(world: World, player: Size) -> Report {
     world.homes[player],
     own_orders(world, player),
     own_accounts(world, player),
+    own_homecomings(world, player),
   )
 }
 
@@ -96,6 +106,7 @@ fn write_report(
   home: Logbook,
   orders: [BoatOrders],
   accounts: [BoatAccount],
+  homecomings: [Homecoming],
 ) -> Report {
   claim result.has_news_of(home)
 
@@ -111,7 +122,7 @@ fn write_report(
     if home.about(subject) is some(latest) { news.push(latest) }
   }
 
-  Report { chart, player, day, next_turn: turn_after(day), news, orders, accounts }
+  Report { chart, player, day, next_turn: turn_after(day), news, orders, accounts, homecomings }
 }
 
 fn own_orders(world: World, player: Size) -> List<BoatOrders> {
@@ -125,6 +136,28 @@ fn own_accounts(world: World, player: Size) -> List<BoatAccount> {
   claim are_own_accounts(result, world, player)
 
   world.chart.boats_of(player).map(boat => world.accounts[boat].at_home(boat))
+}
+
+fn own_homecomings(world: World, player: Size) -> List<Homecoming> {
+  world.chart.boats_of(player).map(boat => {
+    due = day_due(world.chart, boat, world.day, world.homes[player], world.accounts[boat])
+    Homecoming { boat, due: due.map(day => Due { day, turn: turn_after(day) }) }
+  })
+}
+
+// This isn't given the boat's course, which would tell of waits that home hasn't heard of.
+fn day_due(chart: Chart, boat: Size, today: Size, home: Logbook, account: Account) -> Size? {
+  // A boat that lies at home has handed in all its entries, but may be waiting for a berth there.
+  league = chart.home_of(boat)
+  if home.has_seen(boat, league, today) {
+    return Size(today + Course { league, calls: account.calls_left }.days_to_home(chart, league))
+  }
+
+  // An account that was opened at sea holds nothing that home knows until an entry comes.
+  if account.home_day is none { return none }
+
+  // A boat that's overdue can't be home before tomorrow.
+  account.due_day.map(day => max(day, today + 1))
 }
 
 // Whether two worlds have the same chart and date, and the same news, orders and accounts at a

@@ -7,7 +7,7 @@ import /src/inbox { Verdict }
 import /src/market { Outcome, Reason, Trade }
 import /src/news { BoatNews, Fact, MarketNews, News, Quote }
 import /src/orders { Call }
-import /src/report { BoatOrders, Report }
+import /src/report { BoatOrders, Due, Homecoming, Report }
 import /src/sailing { Instructions }
 import /turns { Game }
 
@@ -304,6 +304,40 @@ fn Model.accounts_for(self, player: Int) -> List<BoatAccount> {
   shown
 }
 
+fn Model.homecomings_for(self, player: Int) -> List<Homecoming> {
+  @orders_for(player).map(shown => {
+    day = @day_due(shown.boat)
+    Homecoming { boat: shown.boat, due: Due { day, turn: (day + 1).ceil_div(7) } }
+  })
+}
+
+// A boat that's away is counted from its newest page at home, as a player would do on the map.
+fn Model.day_due(self, number: Int) -> Int {
+  boat = @boats[number]
+  if boat.league == boat.home {
+    return @walk(@day, boat.home, as_calls(boat.stops), boat.home)
+  }
+
+  pages = @homes[boat.owner].pages.keys().filter(page => page.boat == number)
+  newest = pages.max_by(page => page.number) else panic("it took its orders at home")
+  counted = match newest.entry.event {
+    :took(_) => @walk(newest.entry.day - 1, boat.home, newest.left, boat.home)
+    :called(visit) => @walk(newest.entry.day, @ports[visit.port].league, newest.left, boat.home)
+  }
+
+  max(counted, @day + 1)
+}
+
+// The evening on which a boat is home with no calls left, if it always finds a berth.
+fn Model.walk(self, day: Int, league: Int, calls: [Call], home: Int) -> Int {
+  goal = if calls.is_empty() { home } else { @ports[calls[0].port].league }
+  if goal != league {
+    return @walk(day + 1, league + (goal - league).sign(), calls, home)
+  }
+
+  if calls.is_empty() { day } else { @walk(day + 1, league, calls[1..], home) }
+}
+
 fn as_calls(stops: [Stop]) -> List<Call> {
   stops.map(stop => Call { port: stop.port, trades: stop.deals.map(as_trade) })
 }
@@ -499,6 +533,7 @@ test "every verdict and report agrees with the model's, through saving and loadi
         news: model.news_for(player),
         orders: model.orders_for(player),
         accounts: model.accounts_for(player),
+        homecomings: model.homecomings_for(player),
       }
     }
 
