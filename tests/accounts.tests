@@ -1,61 +1,17 @@
 // What a player reads in the captains' accounts, through the library's exports.
 
+import ./costa {
+  ana, beto, coffee, costa, gaviota, gibara, habana, later, matanzas, paloma, report, sardina,
+  started, sugar,
+}
 import /src/account { BoatAccount, CallsLeft, Entry, Taking, Visit }
 import /src/market { Outcome, Reason, Trade, max_amount }
 import /src/news { BoatNews, News }
 import /src/orders { Call, Kind }
-import /src/report { Report }
+import /src/report as reports { Report }
 import /turns { Game }
 
-const costa = """
-  game Costa
-  seed 1
-  goods sugar coffee
-  port Habana league 0 berths 1
-    stall sugar stock 0 room 10 price 10 19 change 0 0
-  port Matanzas league 2 berths 2
-    stall sugar stock 10 room 10 price 3 12 change 0 0
-  port Gibara league 6 berths 1
-    stall coffee stock 2 room 2 price 5 5 change 0 0
-  player Ana home Habana
-    boat Paloma hold 5 coins 100
-    boat Gaviota hold 5 coins 10
-  player Beto home Habana
-    boat Sardina hold 5 coins 100
-  end
-  """
-
-const sugar = 0
-const coffee = 1
-const habana = 0
-const matanzas = 1
-const gibara = 2
-const ana = 0
-const beto = 1
-const paloma = 0
-const gaviota = 1
-const sardina = 2
 const all = max_amount
-
-// The game after its first turn, with these routes for Ana and for Beto.
-fn started(anas: Str, betos: Str = "", setup: Str = costa) -> Game {
-  var game = Game.new(setup)
-  files = [("Ana", anas), ("Beto", betos)].map(((player, routes)) => {
-    concat(["game Costa\nturn 1\nplayer {player}\n{routes}\nend"])
-  })
-
-  expect game.play(files) == [:accepted(ana), :accepted(beto)]
-  game
-}
-
-// The game after more turns, with no orders, saved and loaded on the way.
-fn later(game: Game, turns: Size = 1) -> Game {
-  var next = Game.load(game.save())
-  for _ in 0..turns { _ = next.play([]) }
-  next
-}
-
-fn report(game: Game, player: Size) -> Report { game.report(player) else panic("there are two") }
 
 fn accounts(game: Game, player: Size = ana) -> List<BoatAccount> { report(game, player).accounts }
 

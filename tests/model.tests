@@ -37,6 +37,10 @@ data File { player: Int, revision: Int, routes: Set<Route>, is_sound: Bool, text
 // An entry with its place in its boat's account, and the calls that the boat then had left.
 data Page { boat: Int, number: Int, entry: Entry, left: List<Call> }
 
+// An evening on which a boat lay at home with no calls left, and whether it had waited for a berth
+// since the last such.
+data Rest { day: Int, has_waited: Bool }
+
 data Boat {
   owner: Int,
   league: Int,
@@ -48,6 +52,8 @@ data Boat {
   voyage: List<Stop> = [],
   standing: List<Stop> = [],
   waited: Int = 0,
+  has_waited: Bool = false,
+  rests: List<Rest> = [],
   knows: Set<News> = Set(),
   pages: Set<Page> = Set(),
 }
@@ -155,6 +161,12 @@ fn Model.play_day(edit self) {
   }
 
   @spend_night()
+  for edit boat in @boats {
+    if boat.waited > 0 { boat.has_waited = true }
+    if boat.stops.is_empty() and boat.league == boat.home {
+      boat.rests.push(Rest { day: @day, has_waited: replace(edit boat.has_waited, false) })
+    }
+  }
 }
 
 fn Boat.hear(edit self, other: Boat) {
@@ -612,6 +624,35 @@ test "over a player's reports, each account adds up, with nothing repeated or mi
           }
         }
       }
+    }
+  }
+}
+
+// This uses only the model's sailing, and not its count of the days.
+test "no boat is home before it's due, and one that never waits is home just then" (seed: u32) {
+  set_time_limit(120s)
+
+  var rng = random.new(seed)
+  var (model, setup) = random_start(edit rng)
+  var game = Game.new(setup), reports = List<Report>()
+  for turn in 1..=8 {
+    files = random_files(edit rng, model, turn)
+    _ = game.play(files.map(file => copy file.text.bytes))
+    model.play_turn(files)
+    for player in 0..model.homes.size {
+      reports.push(game.report(player) else panic("the player is in the setup"))
+    }
+  }
+
+  while model.boats.any(boat => boat.rests.all(rest => rest.day < 8 * 7)) { model.play_day() }
+  for report in reports {
+    for homecoming in report.homecomings {
+      due = homecoming.due else panic("this game has always kept accounts")
+      rests = model.boats[homecoming.boat].rests
+      rest = rests.first_where(rest => rest.day >= report.day) else panic("all have come home")
+      expect report.day <= due.day <= rest.day
+      expect rest.has_waited or due.day == rest.day
+      expect (due.day == report.day) == (rest.day == report.day)
     }
   }
 }

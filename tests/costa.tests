@@ -1,0 +1,55 @@
+// A small game that the tests of reports share, played through the library's exports.
+
+import /src/report { Report }
+import /turns { Game }
+
+pub const costa = """
+  game Costa
+  seed 1
+  goods sugar coffee
+  port Habana league 0 berths 1
+    stall sugar stock 0 room 10 price 10 19 change 0 0
+  port Matanzas league 2 berths 2
+    stall sugar stock 10 room 10 price 3 12 change 0 0
+  port Gibara league 6 berths 1
+    stall coffee stock 2 room 2 price 5 5 change 0 0
+  player Ana home Habana
+    boat Paloma hold 5 coins 100
+    boat Gaviota hold 5 coins 10
+  player Beto home Habana
+    boat Sardina hold 5 coins 100
+  end
+  """
+
+pub const sugar = 0
+pub const coffee = 1
+pub const habana = 0
+pub const matanzas = 1
+pub const gibara = 2
+pub const ana = 0
+pub const beto = 1
+pub const paloma = 0
+pub const gaviota = 1
+pub const sardina = 2
+
+// The game after its first turn, with these routes for Ana and for Beto.
+pub fn started(anas: Str, betos: Str = "", setup: Str = costa) -> Game {
+  var game = Game.new(setup)
+  files = [("Ana", anas), ("Beto", betos)].map(((player, routes)) => {
+    concat(["game Costa\nturn 1\nplayer {player}\n{routes}\nend"])
+  })
+
+  expect game.play(files) == [:accepted(ana), :accepted(beto)]
+  game
+}
+
+// The game after more turns, with no orders, saved and loaded on the way.
+pub fn later(game: Game, turns: Size = 1) -> Game {
+  var next = Game.load(game.save())
+  for _ in 0..turns { _ = next.play([]) }
+  next
+}
+
+pub fn report(game: Game, player: Size) -> Report {
+  game.report(player) else panic("there are two")
+}
