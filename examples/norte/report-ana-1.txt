@@ -35,6 +35,7 @@ BOATS
 
 CAPTAINS' ACCOUNTS
   Paloma, hold of 20 crates
+    Paloma is due home on day 12, free for orders in turn 2
     Day 1: took a voyage, with 200 coins
       Habana: buy 15 tobacco at 14
       Caibarién: sell all tobacco at 18
@@ -43,6 +44,7 @@ CAPTAINS' ACCOUNTS
     Calls left as of day 1:
       Caibarién: sell all tobacco at 18
   Gaviota, hold of 10 crates
+    Gaviota is due home on day 12, free for orders in turn 2
     Day 1: took standing orders, with 100 coins
       Matanzas: buy all sugar at 8
       Habana: sell all sugar at 10

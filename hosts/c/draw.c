@@ -175,11 +175,23 @@ static void draw_entry(const turns_Chart *chart, const turns_Entry *entry) {
   for (size_t i = 0; i < visit->trades.size; i++) draw_outcome(chart, &visit->trades.data[i]);
 }
 
-static void draw_account(const turns_Chart *chart, const turns_BoatAccount *account) {
+static void draw_homecoming(const turns_Report *report, const turns_Homecoming *homecoming) {
+  const turns_Due *due = &homecoming->due.value;
+  printf("    %.*s is ", TEXT(report->chart.boats.data[homecoming->boat].name));
+  if (!homecoming->due.is_some) puts("away, with no due day until an entry comes home");
+  else if (due->day == report->day) puts("home now");
+  else printf("due home on day %" PRId64 ", free for orders in turn %" PRId64 "\n", due->day, due->turn);
+}
+
+// `own` is the boat's place among the player's own.
+static void draw_account(const turns_Report *report, size_t own) {
+  const turns_Chart *chart = &report->chart;
+  const turns_BoatAccount *account = &report->accounts.data[own];
   const turns_Boat *boat = &chart->boats.data[account->boat];
   turns_EntryList entries = account->entries;
   printf("  %.*s, hold of %" PRId64 " crate%s", TEXT(boat->name), boat->capacity, boat->capacity == 1 ? "" : "s");
   puts(!account->left.is_some ? ": no entries yet" : !entries.size ? ": no new entries" : "");
+  draw_homecoming(report, &report->homecomings.data[own]);
   for (size_t i = 0; i < entries.size; i++) draw_entry(chart, &entries.data[i]);
   if (!account->left.is_some) return;
 
@@ -227,7 +239,7 @@ void draw_report(const turns_Report *report) {
   }
 
   puts("\nCAPTAINS' ACCOUNTS");
-  for (size_t i = 0; i < report->accounts.size; i++) draw_account(chart, &report->accounts.data[i]);
+  for (size_t i = 0; i < report->accounts.size; i++) draw_account(report, i);
   if (!report->accounts.size) puts("  None.");
 
   puts("\nORDERS WAITING AT HOME");

@@ -55,6 +55,7 @@ printf 'game Costa\nturn 2\nplayer Beto\nvoyage Sardina\ncall Matanzas\nbuy 1 su
 
 expect 1.game Ana <<END
   Paloma, hold of 5 crates
+    Paloma is due home on day 19, free for orders in turn 3
     Day 1: took a voyage, with 100 coins
       Matanzas: buy 5 sugar at 5, buy 2 coffee at 9
       Habana: sell all sugar at 18, sell 1 coffee at 0
@@ -68,6 +69,7 @@ expect 1.game Ana <<END
     Calls left as of day 6:
       Gibara: sell 1 sugar at 0
   Gaviota, hold of 1 crate
+    Gaviota is due home on day 10, free for orders in turn 2
     Day 1: took standing orders, with 2 coins
       Matanzas: buy all sugar at 20, sell 1 coffee at 0
     Day 3: called at Matanzas, no wait, leaving 2 coins
@@ -80,6 +82,7 @@ END
 
 expect 1.game Beto <<END
   Sardina, hold of 5 crates: no entries yet
+    Sardina is home now
 END
 
 expect 1.game Caridad <<END
@@ -88,6 +91,7 @@ END
 
 expect 2.game Beto <<END
   Sardina, hold of 5 crates
+    Sardina is home now
     Day 8: took a voyage, with 100 coins
       Matanzas: buy 1 sugar at 9
       Matanzas: buy all sugar at 20
@@ -100,10 +104,12 @@ END
 
 expect 3.game Ana <<END
   Paloma, hold of 5 crates
+    Paloma is home now
     Day 13: called at Gibara, no wait, leaving 124 coins, 1 sugar, 1 coffee
       sell 1 sugar at 0: sold none, warehouse full
     Calls left as of day 13: none
   Gaviota, hold of 1 crate
+    Gaviota is due home on day 25, free for orders in turn 4
     Day 13: called at Matanzas, no wait, leaving 2 coins
       buy all sugar at 20: bought none, too few coins at 11
       sell 1 coffee at 0: sold none, none left aboard
@@ -119,6 +125,7 @@ END
 
 expect 3.game Beto <<END
   Sardina, hold of 5 crates: no new entries
+    Sardina is home now
     Calls left as of day 11: none
 END
 

@@ -41,6 +41,7 @@ awk '!/^player/ || !seen++' setup.txt > fleet.txt
 "$CLUB" play fleet-0.game fleet-1.game fleet-orders.txt > /dev/null
 "$CLUB" report fleet-1.game J0 > report.txt
 [ "$(grep -c 'Day 1: took standing orders' report.txt)" = 400 ]
+[ "$(grep -Ec 'is (due home on day|home now)' report.txt)" = 400 ]
 
 # The largest numbers that a file can give: a million crates, got for nothing and sold for a million each.
 cat > rich.txt <<END
@@ -61,3 +62,15 @@ printf 'game Rich\nturn 1\nplayer Ana\nvoyage Paloma\ncall Mine\nbuy all gold at
 "$CLUB" report rich-1.game Ana > report.txt
 grep -q 'today, with 1000001000000 coins$' report.txt
 grep -q 'sell all gold at 1000000: sold 1000000 for 1000000000000, none left aboard$' report.txt
+
+# A voyage of 100,000 calls, each a million leagues from the last.
+sed 's/league 999999/league 0/' rich.txt > far.txt
+awk 'BEGIN {
+  print "game Rich\nturn 1\nplayer Ana\nvoyage Paloma"
+  for (i = 0; i < 50000; i++) print "call Mine\ncall Mint"
+  print "end"
+}' > ana.txt
+"$CLUB" new far.txt far-0.game
+"$CLUB" play far-0.game far-1.game ana.txt > /dev/null
+"$CLUB" report far-1.game Ana > report.txt
+grep -q 'due home on day 100000100000, free for orders in turn 14285728572$' report.txt
