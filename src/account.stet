@@ -17,12 +17,20 @@ pub data Entry { day: Size, event: Event, coins: Size, cargo: List<Size> }
 
 // The days that the boats spent waiting for the berths of these entries.
 pub fn days_waited_in(entries: [Entry]) -> i128 {
+  claim result == waits_in(entries)
+
   var days: i128 = 0
   for entry in entries {
     if entry.event is :called(visit) { days += visit.days_waited }
   }
 
   days
+}
+
+pub spec fn waits_in(entries: [Entry]) -> Int {
+  claim result >= 0
+
+  entries.sum(entry => if entry.event is :called(visit) { visit.days_waited } else { 0 })
 }
 
 // Each entry is kept once, however many boats carry it, and only until its turn's report is past.
@@ -66,6 +74,7 @@ pub fn Account.day_aboard(self, boat: Size) -> Size { @carriers.get(boat) else 0
 // this one.
 pub fn Account.note_orders(edit self, day: Size, take taking: Taking, days: Size, hold: Hold) {
   claim @arrived.last() is some(entry) and @has_noted_orders(old self, entry)
+  claim @due_day is some(due) and due == day + days - 1
 
   @bring_home(@away.size)
   @home_day = day
@@ -178,6 +187,7 @@ pub spec fn Account.has_noted_call(self, before: Account, entry: Entry, boat: In
     and @away == before.away + [entry]
     and @home_day == before.home_day
     and @calls_left == before.calls_left
+    and @due_day == before.due_day
     and every carrier: Size {
       @day_aboard(carrier) == if carrier == boat { entry.day } else { before.day_aboard(carrier) }
     }
@@ -252,12 +262,18 @@ spec fn Account.is_aboard_at(
   }
 }
 
-// The oldest `count` entries that were away have come home, in their order.
+// The oldest `count` entries that were away have come home, in their order. Their waits, and no
+// others, have put the due day back.
 spec fn Account.has_brought_home(self, before: Account, count: Int) -> Bool {
   0 <= count <= min(before.away.size, before.calls_left.size)
     and @arrived == before.arrived + before.away[..count]
     and @away == before.away[count..]
     and @calls_left == before.calls_left[count..]
+    and (if before.due_day is some(was) {
+      @due_day is some(due) and due == was + waits_in(before.away[..count])
+    } else {
+      @due_day is none
+    })
     and if count == 0 {
       @home_day == before.home_day
     } else {

@@ -47,7 +47,8 @@ pub fn report_for(world: World, player: Size) -> Report {
   )
 }
 
-// Whether a report has the news, orders and accounts that are at the player's home, and no others.
+// Whether a report has the news, orders, accounts and due days that are at the player's home, and
+// no others.
 pub spec fn Report.tells_home(self, world: World, player: Int) -> Bool {
   @chart == world.chart
     and @player == player
@@ -57,6 +58,9 @@ pub spec fn Report.tells_home(self, world: World, player: Int) -> Bool {
     and @has_news_of(home)
     and are_own_orders(@orders, world, player)
     and are_own_accounts(@accounts, world, player)
+    and are_own_homecomings(@homecomings, world, player)
+    and @homecomings.size == @accounts.size
+    and every i, shown in @homecomings { shown.boat == @accounts[i].boat }
 }
 
 spec fn Report.has_news_of(self, home: Logbook) -> Bool {
@@ -94,6 +98,19 @@ spec fn are_own_accounts(accounts: [BoatAccount], world: World, player: Int) -> 
     and every boat, listed in world.chart.boats {
       if listed.owner == player {
         any shown in accounts { shown.boat == boat }
+      }
+    }
+}
+
+spec fn are_own_homecomings(homecomings: [Homecoming], world: World, player: Int) -> Bool {
+  (every shown in homecomings {
+    world.chart.boats.get(shown.boat)?.owner == player
+      and world.is_told_due(shown.boat, shown.due?.day)
+      and if shown.due is some(due) { 7 * (due.turn - 1) < due.day + 1 <= 7 * due.turn }
+  })
+    and every boat, listed in world.chart.boats {
+      if listed.owner == player {
+        any shown in homecomings { shown.boat == boat }
       }
     }
 }
@@ -139,6 +156,8 @@ fn own_accounts(world: World, player: Size) -> List<BoatAccount> {
 }
 
 fn own_homecomings(world: World, player: Size) -> List<Homecoming> {
+  claim are_own_homecomings(result, world, player)
+
   world.chart.boats_of(player).map(boat => {
     due = day_due(world.chart, boat, world.day, world.homes[player], world.accounts[boat])
     Homecoming { boat, due: due.map(day => Due { day, turn: turn_after(day) }) }
@@ -161,7 +180,7 @@ fn day_due(chart: Chart, boat: Size, today: Size, home: Logbook, account: Accoun
 }
 
 // Whether two worlds have the same chart and date, and the same news, orders and accounts at a
-// player's home.
+// player's home. A boat that lies there has its calls with it.
 pub spec fn have_same_home(a: World, b: World, player: Int) -> Bool {
   identical(a.chart, b.chart)
     and a.day == b.day
@@ -174,6 +193,8 @@ pub spec fn have_same_home(a: World, b: World, player: Int) -> Bool {
           and in_a.arrived == in_b.arrived
           and in_a.home_day == in_b.home_day
           and (in_a.home_day is none or in_a.calls_left == in_b.calls_left)
+          and (in_a.home_day is none or in_a.due_day == in_b.due_day)
+          and if a.is_seen_at_home(boat) { in_a.calls_left == in_b.calls_left }
       }
     }
 }

@@ -177,14 +177,28 @@ pub spec fn Course.has_sailed_from(self, dawn: Course, chart: Chart, home: Int) 
 // The days that a boat needs to make its calls and get home, if it waits no more for a berth. It's
 // an i128 so that an older save can be counted before it has been checked.
 pub fn Course.days_to_home(self, chart: Chart, home: Size) -> i128 {
+  claim result == days_from(@league, @calls, chart, home)
+
   var days: i128 = 0, league = @league
-  for call in @calls {
+  for at, call in @calls {
+    invariant days + days_from(league, @calls[at..], chart, home)
+      == days_from(@league, @calls, chart, home)
+
     next = chart.ports[call.port].league
     days += (next - league).abs() + 1
     league = next
   }
 
   days + (home - league).abs()
+}
+
+// A day for each league and a day for each call, from a league to home.
+pub spec fn days_from(league: Int, calls: [Call], chart: Chart, home: Int) -> Int {
+  claim result >= 0 and (result == 0) == (league == home and calls.is_empty())
+
+  call = calls.first() else return (home - league).abs()
+  next = chart.ports.get(call.port)?.league else home
+  (next - league).abs() + 1 + days_from(next, calls[1..], chart, home)
 }
 
 // Whether a boat has spent the day waiting for a berth.

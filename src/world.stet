@@ -1,9 +1,14 @@
 // The whole truth of a game, which no player sees, and the order of events in a day.
 
-part claims/bookkeeping, claims/fitting, claims/locality, claims/secrecy, claims/voyages
+part claims/bookkeeping
+part claims/fitting
+part claims/homecoming
+part claims/locality
+part claims/secrecy
+part claims/voyages
 
 import bytes { Bytes }
-import ./account { Account, Entry, Taking, Visit, days_waited_in }
+import ./account { Account, Entry, Taking, Visit, days_waited_in, waits_in }
 import ./chart { Chart }
 import ./harbor { Harbor }
 import ./luck { Luck }
@@ -11,7 +16,7 @@ import ./market { Hold, Stall, Swing }
 import ./meetings { spread, was_told }
 import ./news { BoatNews, Logbook, MarketNews, News, Subject }
 import ./orders { Orders, are_on_chart }
-import ./sailing { Course, Instructions }
+import ./sailing { Course, Instructions, days_from }
 import ./setup { Setup }
 
 pub const days_in_turn = 7

@@ -18,8 +18,8 @@ spec fn World.has_kept_account(self, written: Account, dawn: World, eve: World, 
     and @has_carried(written, dawn.leagues(), boat)
 }
 
-// A boat that has taken orders has entered them, and its whole account is home. Any other has
-// entered nothing.
+// A boat that has taken orders has entered them and counted their days, and its whole account is
+// home. Any other has entered nothing.
 spec fn World.has_entered_orders(self, eve: World, boat: Int) -> Bool {
   account = @accounts.get(boat) else return false
   before = eve.accounts.get(boat) else return false
@@ -33,6 +33,8 @@ spec fn World.has_entered_orders(self, eve: World, boat: Int) -> Bool {
         and entry.event is :took(taking)
         and taking.kind == kind
         and taking.calls == course.calls_with(waiting, eve.chart.home_of(boat))
+        and account.due_day is some(due)
+        and due == eve.day + days_from(course.league, taking.calls, eve.chart, course.league)
     } else {
       identical(account, before)
     }
