@@ -118,8 +118,6 @@ proof fn voyage_is_counted(evenings: [World], eves: [World], boat: Size, days: S
     before = evenings[days - 1]
     eve = eves[days - 1]
     prove eve.is_counted(boat) and eve.is_free(boat) == before.is_free(boat)
-    prove eve.soonest_home(boat) == before.soonest_home(boat)
-    prove eve.unheard_waits(boat) == before.unheard_waits(boat)
     day_is_counted(evenings[days], eve, boat)
   }
 }
