@@ -39,9 +39,10 @@ A boat makes an entry when it takes its orders, and for each call. Boats of one 
 For each of the player's boats, a report has the entries that first came home in that turn, and the calls that the boat had left after the newest one ever to come:
 
     Paloma, hold of 5 crates
-      Day 3: called at Matanzas, no wait, leaving 88 coins, 3 sugar
+      Paloma is due home on day 8, free for orders in turn 2
+      Day 5: called at Matanzas, waited 2 days, leaving 88 coins, 3 sugar
         buy 5 sugar at 5: bought 3 for 12, too dear at 6
-      Calls left as of day 3:
+      Calls left as of day 5:
         Habana: sell all sugar at 18
 
 A trade that falls short, or is for `all`, gives the first reason that holds once the day's trading at the port is over, before the town's change. A price in a reason is that of the next crate.
@@ -49,7 +50,17 @@ A trade that falls short, or is for `all`, gives the first reason that holds onc
 - **Buying:** not dealt in here, hold full, sold out, too dear, too few coins.
 - **Selling:** not dealt in here, none left aboard, warehouse full, too cheap.
 
-An entry is in one turn's report only, so keep your reports. A game that was saved before there were accounts plays on, with accounts that begin empty. The older program can't read what this one saves.
+An entry is in one turn's report only, so keep your reports. A game that was saved before there were accounts plays on, with accounts that begin empty. Older programs can't read what this one saves.
+
+### Due home
+A report gives the day on which each of the player's boats is due home: the evening on which it lies at its home port with no calls left. It also gives the turn in which the next morning falls. The count is a day for each league and each call of the voyage or round that the boat is on. Orders that are waiting add nothing.
+
+It uses only what has reached home, so a boat may be later than its day, but never earlier.
+
+- A boat that's away is counted from its newest entry to have come home. So a wait for a berth counts once its entry is home, and not before. A sighting of the boat elsewhere changes nothing.
+- A boat that's overdue is due tomorrow.
+- A boat that lies at home is counted from the report's day. With no calls left, it's due on that day, and is drawn as "home now".
+- A boat that has been away since before its game kept accounts has no due day until one of its entries comes home, except while it lies at home. Any other older save has them all at once.
 
 ## Files
 Files are UTF-8 text. A name is one word, `#` starts a comment, indents don't matter, and the last line is `end`. Crates, coins, prices and leagues go up to 1,000,000.
@@ -95,7 +106,7 @@ out/turns.h describes each type, and [hosts/c/club.c](hosts/c/club.c) uses every
 | `turns_Game_new(setup)` | A game, or the mistake in the setup |
 | `turns_Game_check(&game, files)` | A verdict on each order file: accepted, replaced, conflicting or refused |
 | `turns_Game_play(&game, files)` | The same verdicts, having played the turn |
-| `turns_Game_report(&game, player)` | The chart, the dated news at that player's home, their waiting orders, and their boats' accounts |
+| `turns_Game_report(&game, player)` | The chart, the dated news at that player's home, their waiting orders, and their boats' accounts and due days (`homecomings`) |
 | `turns_Game_find_player(&game, name)` | The number of the player with that name |
 | `turns_Game_save(&game)`, `turns_Game_load(bytes)` | The game as bytes with a checksum, and back |
 | `turns_Game_chart(&game)`, `turns_Game_turn(&game)` | What everyone knows (the names, leagues, homes, berths and sizes of holds), and the next turn's number |
@@ -111,7 +122,7 @@ These hold for every call that returns. The rules for a day are claimed of `Worl
 - **Sailing.** Each morning, a boat that's free at home takes its waiting voyage, or else its standing orders. It then sails a league toward its next call or its home, or waits for a berth, or makes the call. Other players can keep it waiting and trade against it, but can't send it anywhere.
 - **Berths.** Of the boats that are at a port for a call, as many get in as there are berths, and none gets in ahead of one that has waited longer. A wait grows by one each day, and ends at the berth.
 - **Trade.** A boat's cargo and coins change only at a berth, by no more crates than its call orders, and never for worse than its limits. It goes on until no more can be done. Each deal of a crate is at the quoted price and within the boat's purse. No boat ever carries more than the chart says that it can. A port's stock changes only by the crates that boats take or leave, and then by its town's draw, as far as the warehouse allows.
-- **Reports.** A report has all the news that's at the player's home, their own waiting orders, what has come home of their own boats' accounts, the chart and the date. It depends on nothing else. Those orders change during a turn only when their boat is at home to take them.
+- **Reports.** A report has all the news that's at the player's home, their own waiting orders, what has come home of their own boats' accounts, those boats' due days, the chart and the date. It depends on nothing else. Those orders change during a turn only when their boat is at home to take them.
 - **News travels only aboard.** Each day, a boat learns only what it sees that evening, or hears word for word from a boat that it crosses or lies with. A home learns only what's in the logbook of a boat that lies in its port. None of that is held back, and nobody knows anything sooner than a boat could have brought it.
 - **Facts carry no other news.** However two games with the same setup differ elsewhere, if a place has the same market, boats and waiting orders in both, its market and those boats end the day the same. The day's draws don't depend on anything that was played.
 - **News is true.** From a new game on, every piece of news is just what could be seen on the evening of its date.
@@ -119,6 +130,8 @@ These hold for every call that returns. The rules for a day are claimed of `Worl
 - **Accounts are true.** A boat makes an entry for each taking of orders and each call, and for nothing else. It has the right day, calls, port, wait, coins and cargo. A boat's coins and cargo change by just the trades that its entries list. A trade that falls short gives the first reason that holds when the port's trading is over, with the quoted price, and one that does its number of crates gives none.
 - **Accounts travel only in their fleet.** A boat carries just the entries that it made, or that its owner's boats passed it when they met. Entries come home, oldest first, when one of those boats lies there with them, or when their own boat takes orders there. A boat that's home leaves none of its entries away. No report has a rival's account.
 - **Each entry is reported once.** A turn's report and the entries still away are, in order, those that were away before the turn and then the new ones. The calls left in a report are just those that the boat has made since, and then those that it's still on.
+- **Due days are kept.** Take a voyage or a round that a boat begins with no wait left over, as each one leaves it. Every report from then until it's home gives it a due day, and the turn of the next morning. The boat never gets home before that day, and if it waits for no berth, it gets home on just that day. The day is the report's own just if the boat is home with no calls left.
+- **Due days give nothing away.** The day is counted when the boat takes its orders, and is put back by just the waits in the entries that come home. A report gives that day, or tomorrow if that's later, or counts from today if the boat lies at home.
 - **Saving.** Every game that's saved can be loaded, and is then the same game, so all of the above holds from week to week.
 - **Order files.** Reading one never panics, and it can only give orders to the boats of the player that it names.
 
@@ -129,12 +142,13 @@ The proofs begin with the orders and the setup as they were read, and end with t
 - **Starting a game** with the setup's chart, stocks and purses, and each boat at home.
 - **The prices that a port quotes,** and that the coins for a trade are the sum of its crates' prices.
 - **Accounts:** that a trade of `all` has a reason even after a million crates, that an older save opens with empty accounts, and the size of a save.
+- **Due days:** that a new game's boats are due on day 0, and the day of a voyage that was under way in an older save, including that it gives nothing away.
 - **Who goes first:** that the draw settles ties for a berth, that the draws are fair, that cargo is shared evenly, and that a call's trades are tried in their order.
 - **The order of a report's lists,** refusing a save whose bytes were damaged, and the C caller, including what it draws.
 
-Random games are also compared, verdict by verdict and report by report, with a plain model of the rules, and saved and loaded between turns. They have revisions, copies, conflicts and spoiled files, ports and routes in any order, goods that a port lacks, and trades of `all`. Other random games check, from the reports alone, that each account adds up, with no entry repeated, missing or home too soon.
+Random games are also compared, verdict by verdict and report by report, with a plain model of the rules, and saved and loaded between turns. They have revisions, copies, conflicts and spoiled files, ports and routes in any order, goods that a port lacks, and trades of `all`. Other random games check, from the reports alone, that each account adds up, with no entry repeated, missing or home too soon. Others check each due day against the day on which the model's boat gets home.
 
 ## What's checked at run time
-`load` refuses a save that doesn't fit its chart, has news that outran the boats, or has an account that's out of step with its boat's calls. It can't tell whether a forged save's news and entries are true, or its names and numbers are ones that a game could have. Indexes and sums that aren't proved are checked as they run, and a failed check aborts the caller unless it uses `turns_TRY`.
+`load` refuses a save that doesn't fit its chart, has news that outran the boats, or has an account that's out of step with its boat's calls. It can't tell whether a forged save's news, entries and due days are true, or its names and numbers are ones that a game could have. Indexes and sums that aren't proved are checked as they run, and a failed check aborts the caller unless it uses `turns_TRY`.
 
 A turn with 100 players, 400 boats and 40 ports takes about a second and 110 MB.
