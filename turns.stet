@@ -29,7 +29,9 @@ export const max_amount = market.max_amount
 // Starts a game from the contents of a setup file.
 export fn Game.new(setup: [u8]) -> Game fails Mistake {
   claim if succeeds {
-    result.world.day == 0 and result.world.knows_only_what_it_sees()
+    result.world.day == 0
+      and result.world.knows_only_what_it_sees()
+      and result.world.receipts.is_empty()
   }
 
   Game { world: World.new(read_setup(setup)) }
@@ -78,11 +80,18 @@ export fn Game.play(edit self, files: [List<u8>]) -> List<Verdict> {
 
   claim result == (old self).check(files)
 
-  // The turn is played with the orders of the accepted files, and with no others.
+  // Every player gets a receipt for this turn's files.
+  claim inbox.are_receipts_for(@world.receipts, files, (old @world).chart, (old self).turn())
+
+  // The turn is played with the orders of the accepted files, and with no others. A receipt names a
+  // revision as accepted just if those are its orders.
   claim any orders: List<Orders?> {
-    @world.is_turn_after(old @world, orders) and every player, given in orders {
-      inbox.are_accepted(given, player, result, files, (old @world).chart, (old self).turn())
-    }
+    @world.is_turn_after(World { ..old @world, receipts: @world.receipts }, orders)
+      and orders.size == @world.receipts.size
+      and every player, given in orders {
+        inbox.are_accepted(given, player, result, files, (old @world).chart, (old self).turn())
+          and @world.receipts[player].tells_of(given)
+      }
   }
 
   verdicts = @check(files)

@@ -13,6 +13,14 @@ pub type Verdict =
   | conflicting(Size)
   | refused(Mistake)
 
+// What became of a player's orders for a turn. A number is a revision, and a file that was refused
+// counts as never handed in.
+pub type Receipt =
+  | accepted(Int)
+  // Different orders shared the player's highest revision, so none were taken.
+  | set_aside(Int)
+  | no_file
+
 // Returns each player's orders, or none for a player who's missing.
 pub fn orders_by_player(files: [List<u8>], chart: Chart, turn: Size) -> List<Orders?> {
   claim result.size == chart.players.size
@@ -105,6 +113,37 @@ pub spec fn are_accepted(
         orders_in(files[i], chart, turn) returns _ and orders_in(files[i], chart, turn) == orders
       }
     }
+}
+
+// Each player's receipt is true of their own readable files, whatever else was handed in.
+pub spec fn are_receipts_for(
+  receipts: [Receipt],
+  files: [List<u8>],
+  chart: Chart,
+  turn: Size,
+) -> Bool {
+  receipts.size == chart.players.size
+    and readable(files, chart, turn) returns _
+    and every player, receipt in receipts { receipt.suits(player, readable(files, chart, turn)) }
+}
+
+spec fn Receipt.suits(self, player: Int, handed_in: [Orders]) -> Bool {
+  match self {
+    :accepted(revision) => any orders in handed_in {
+      orders.player == player and orders.revision == revision and is_last_word(orders, handed_in)
+    }
+    :set_aside(revision) => any orders in handed_in {
+      orders.player == player
+        and orders.revision == revision
+        and Verdict.conflicting(orders.player).suits(orders, handed_in)
+    }
+    :no_file => every orders in handed_in { orders.player != player }
+  }
+}
+
+// Whether it names a revision as accepted just if `taken` are that revision's orders.
+pub spec fn Receipt.tells_of(self, taken: Orders?) -> Bool {
+  if self is :accepted(revision) { taken?.revision == revision } else { taken is none }
 }
 
 fn readable(files: [List<u8>], chart: Chart, turn: Size) -> List<Orders> {

@@ -2,6 +2,7 @@
 
 import ./account { Account, BoatAccount }
 import ./chart { Chart }
+import ./inbox { Receipt }
 import ./news { Logbook, News, Subject }
 import ./sailing { Course, Instructions }
 import ./world { World, turn_after }
@@ -13,6 +14,9 @@ pub data Report {
   day: Size,
   // The turn that the player's next file should name.
   next_turn: Size,
+  // What became of the player's own orders for the turn before that. It's none in a new game, and
+  // in one that was saved before there were receipts, until a turn is played.
+  receipt: Receipt?,
   // The latest that has reached home on each port, and then on each boat, in the chart's order.
   // Those that there's no news of are left out.
   news: List<News>,
@@ -40,6 +44,7 @@ pub fn report_for(world: World, player: Size) -> Report {
     world.chart,
     player,
     world.day,
+    world.receipts.get(player),
     world.homes[player],
     own_orders(world, player),
     own_accounts(world, player),
@@ -47,13 +52,14 @@ pub fn report_for(world: World, player: Size) -> Report {
   )
 }
 
-// Whether a report has the news, orders, accounts and due days that are at the player's home, and
-// no others.
+// Whether a report has the receipt, news, orders, accounts and due days that are at the player's
+// home, and no others.
 pub spec fn Report.tells_home(self, world: World, player: Int) -> Bool {
   @chart == world.chart
     and @player == player
     and @day == world.day
     and @next_turn == world.day / 7 + 1
+    and @receipt == world.receipts.get(player)
     and world.homes.get(player) is some(home)
     and @has_news_of(home)
     and are_own_orders(@orders, world, player)
@@ -120,6 +126,7 @@ fn write_report(
   chart: Chart,
   player: Size,
   day: Size,
+  receipt: Receipt?,
   home: Logbook,
   orders: [BoatOrders],
   accounts: [BoatAccount],
@@ -139,7 +146,17 @@ fn write_report(
     if home.about(subject) is some(latest) { news.push(latest) }
   }
 
-  Report { chart, player, day, next_turn: turn_after(day), news, orders, accounts, homecomings }
+  Report {
+    chart,
+    player,
+    day,
+    next_turn: turn_after(day),
+    receipt,
+    news,
+    orders,
+    accounts,
+    homecomings,
+  }
 }
 
 fn own_orders(world: World, player: Size) -> List<BoatOrders> {
@@ -179,11 +196,12 @@ fn day_due(chart: Chart, boat: Size, today: Size, home: Logbook, account: Accoun
   account.due_day.map(day => max(day, today + 1))
 }
 
-// Whether two worlds have the same chart and date, and the same news, orders and accounts at a
-// player's home. A boat that lies there has its calls with it.
+// Whether two worlds have the same chart and date, and the same receipt, news, orders and accounts
+// at a player's home. A boat that lies there has its calls with it.
 pub spec fn have_same_home(a: World, b: World, player: Int) -> Bool {
   identical(a.chart, b.chart)
     and a.day == b.day
+    and a.receipts.get(player) == b.receipts.get(player)
     and identical(a.homes.get(player), b.homes.get(player))
     and every boat, listed in a.chart.boats {
       if listed.owner == player {

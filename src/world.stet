@@ -11,6 +11,7 @@ import bytes { Bytes }
 import ./account { Account, Entry, Taking, Visit, days_waited_in, waits_in }
 import ./chart { Chart }
 import ./harbor { Harbor }
+import ./inbox { Receipt }
 import ./luck { Luck }
 import ./market { Hold, Stall, Swing }
 import ./meetings { spread, was_told }
@@ -36,6 +37,9 @@ pub data World {
   accounts: List<Account>,
   // For each player, the news that boats have brought to their home port.
   homes: List<Logbook>,
+  // For each player, what became of their orders for the last turn. It's empty in a new game, and
+  // in one that was saved before there were receipts, until a turn is played.
+  receipts: List<Receipt> = [],
 }
 
 pub World is Bytes {
@@ -56,6 +60,7 @@ pub World is Bytes {
       holds: old.holds,
       logbooks: old.logbooks,
       homes: old.homes,
+      receipts: [],
     }
   }
 }

@@ -3,7 +3,7 @@
 
 import random
 import /src/account { BoatAccount, CallsLeft, Entry, Event, Taking, Visit }
-import /src/inbox { Verdict }
+import /src/inbox { Receipt, Verdict }
 import /src/market { Outcome, Reason, Trade }
 import /src/news { BoatNews, Fact, MarketNews, News, Quote }
 import /src/orders { Call }
@@ -64,6 +64,7 @@ data Home {
   knows: Set<News> = Set(),
   pages: Set<Page> = Set(),
   reported: Set<Page> = Set(),
+  receipt: Receipt? = none,
 }
 
 data Model {
@@ -91,8 +92,13 @@ fn verdict_on(file: File, files: [File]) -> Verdict? {
 }
 
 fn Model.play_turn(edit self, files: [File]) {
+  for edit home in @homes { home.receipt = :no_file }
   for file in files {
-    if verdict_on(file, files) is not some(:accepted(_)) { continue }
+    verdict = verdict_on(file, files)
+    if verdict is some(:conflicting(_)) { @homes[file.player].receipt = :set_aside(file.revision) }
+    if verdict is not some(:accepted(_)) { continue }
+
+    @homes[file.player].receipt = :accepted(file.revision)
     for route in file.routes {
       edit boat = @boats[route.boat]
       if route.is_voyage { boat.voyage = route.stops } else { boat.standing = route.stops }
@@ -542,6 +548,7 @@ test "every verdict and report agrees with the model's, through saving and loadi
         player,
         day: model.day,
         next_turn: turn,
+        receipt: model.homes[player].receipt,
         news: model.news_for(player),
         orders: model.orders_for(player),
         accounts: model.accounts_for(player),
