@@ -7,7 +7,7 @@
 
 ## Rules that must always hold
 1. The order in which our files arrive never changes the result, and nor does a second copy of one.
-2. My report never tells me a fact that no boat has carried to my home port, even about my own boats, apart from the chart. Nor does a price, a stock or a draw give away what happened somewhere else.
+2. My report never tells me a fact that no boat has carried to my home port, even about my own boats, apart from the chart and what became of my own order files. Nor does a price, a stock or a draw give away what happened somewhere else.
 3. Older news never replaces newer, aboard or at home.
 4. If I miss a turn, my boats follow their standing orders once their voyages are done. No file in another player's name can move my boats.
 5. A port never berths more boats than it has berths, and no boat that has waited less gets in ahead of mine.
@@ -21,6 +21,7 @@
 13. My report shows no entry that my own boats haven't carried home, and none of a rival's.
 14. My boat never gets home from a voyage or a round before the day on which it was due.
 15. If my boat waits for no berth on a voyage or a round, it gets home on just that day.
+16. My report names a revision as accepted just if that file's orders were the ones taken, whatever the order of the files, and however many copies came. It never says what became of a rival's.
 
 ## Other rules
 - Names match exactly, with their capitals and accents, but an accent may be stored with its letter or after it. No two boats share a name, even in different fleets, and no two ports share a league.

@@ -15,6 +15,7 @@ A library, called from C, that resolves the turns of a coastal trading game play
 That prints [Ana's report](examples/norte/report-ana-1.txt), which begins:
 
     Norte: report for Ana on the evening of day 7. The next turn is 2.
+    Your orders for turn 1: revision 1 was accepted.
 
     THE COAST  (@ is home, and ? marks where a boat was last heard of)
         0  Habana      @ ~ Gaviota?
@@ -32,6 +33,15 @@ Ports lie along one coast, and each boat carries its own cargo and coins. A turn
 4. **Cargo.** The berthed boats take turns, a crate at a time. Each does the first of its call's trades that it still can. The price moves with every crate, and is higher the emptier the warehouse is. What can't be traded that day is skipped.
 5. **Towns** make or use up some of their stock.
 6. **News.** Each boat notes its place, cargo and coins, and the market if it lies at a port. Boats in the same place share their logbooks, and tell them to the players whose home it is. Everyone keeps the newest news of each port and boat, with the date on which it was seen.
+
+### Your receipt
+A report's second line says what became of the player's own orders for the turn just played, in one of three ways:
+
+    Your orders for turn 1: revision 1 was accepted.
+    Your orders for turn 1: different orders shared revision 1, so all were set aside, and earlier orders stand.
+    Your orders for turn 1: no file was accepted, so earlier orders stand.
+
+A file without a revision is revision 1. A refused file counts as never handed in, so if your correction was refused, the line names the revision before it. A new game has no such line, and nor does one from before receipts until a turn is played.
 
 ### The captains' accounts
 A boat makes an entry when it takes its orders, and for each call. Boats of one owner pass each other their entries whenever they exchange news, and hand them in when they spend a night at home. An entry for taking orders is home at once. Rivals never carry entries, so news of a boat may be newer than its account.
@@ -106,7 +116,7 @@ out/turns.h describes each type, and [hosts/c/club.c](hosts/c/club.c) uses every
 | `turns_Game_new(setup)` | A game, or the mistake in the setup |
 | `turns_Game_check(&game, files)` | A verdict on each order file: accepted, replaced, conflicting or refused |
 | `turns_Game_play(&game, files)` | The same verdicts, having played the turn |
-| `turns_Game_report(&game, player)` | The chart, the dated news at that player's home, their waiting orders, and their boats' accounts and due days (`homecomings`) |
+| `turns_Game_report(&game, player)` | The chart, what became of that player's orders (`receipt`), the dated news at their home, their waiting orders, and their boats' accounts and due days (`homecomings`) |
 | `turns_Game_find_player(&game, name)` | The number of the player with that name |
 | `turns_Game_save(&game)`, `turns_Game_load(bytes)` | The game as bytes with a checksum, and back |
 | `turns_Game_chart(&game)`, `turns_Game_turn(&game)` | What everyone knows (the names, leagues, homes, berths and sizes of holds), and the next turn's number |

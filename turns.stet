@@ -95,7 +95,9 @@ export fn Game.play(edit self, files: [List<u8>]) -> List<Verdict> {
   }
 
   verdicts = @check(files)
-  @world.play_turn(inbox.orders_by_player(files, @world.chart, @turn()))
+  settled = inbox.settle(files, @world.chart, @turn())
+  @world.receipts = settled.receipts
+  @world.play_turn(settled.orders)
   verdicts
 }
 

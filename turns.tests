@@ -69,5 +69,6 @@ test "every order of arrival gives the same game" {
   var game = Game.new(coast), expected = Game.new(coast)
   _ = game.play(shuffled)
   _ = expected.play([files[1]])
+  expected.world.receipts[1] = :set_aside(1)
   expect game == expected
 }

@@ -21,17 +21,36 @@ pub type Receipt =
   | set_aside(Int)
   | no_file
 
-// Returns each player's orders, or none for a player who's missing.
-pub fn orders_by_player(files: [List<u8>], chart: Chart, turn: Size) -> List<Orders?> {
-  claim result.size == chart.players.size
-  claim readable(files, chart, turn) returns _
-  claim every player, orders in result { orders == choose(readable(files, chart, turn), player) }
-  claim every given in result {
+// For each player, their orders or none if they're missing, and what they're told of that.
+pub data Settlement { orders: List<Orders?>, receipts: List<Receipt> }
+
+pub fn settle(files: [List<u8>], chart: Chart, turn: Size) -> Settlement {
+  claim result.orders.size == chart.players.size
+  claim are_receipts_for(result.receipts, files, chart, turn)
+  claim every player, given in result.orders {
+    given == choose(readable(files, chart, turn), player)
+      and result.receipts[player].tells_of(given)
+  }
+
+  claim every given in result.orders {
     if given is some(orders) { orders.is_on_chart(chart) }
   }
 
   handed_in = readable(files, chart, turn)
-  List.filled_by(chart.players.size, player => choose(handed_in, player))
+  Settlement {
+    orders: List.filled_by(chart.players.size, player => choose(handed_in, player)),
+    receipts: List.filled_by(chart.players.size, player => receipt_for(handed_in, player)),
+  }
+}
+
+fn receipt_for(handed_in: [Orders], player: Size) -> Receipt {
+  claim result.suits(player, handed_in) and result.tells_of(choose(handed_in, player))
+
+  if choose(handed_in, player) is some(orders) { return :accepted(orders.revision) }
+
+  theirs = handed_in.filter(orders => orders.player == player)
+  latest = theirs.max_by(orders => orders.revision) else return :no_file
+  :set_aside(latest.revision)
 }
 
 // Returns a verdict for each file.
@@ -39,8 +58,10 @@ pub fn judge(files: [List<u8>], chart: Chart, turn: Size) -> List<Verdict> {
   claim are_fair(result, files, chart, turn)
 
   // What's accepted is just what's obeyed.
-  claim if orders_by_player(files, chart, turn) returns obeyed {
-    every player, orders in obeyed { are_accepted(orders, player, result, files, chart, turn) }
+  claim if settle(files, chart, turn) returns obeyed {
+    every player, orders in obeyed.orders {
+      are_accepted(orders, player, result, files, chart, turn)
+    }
   }
 
   handed_in = readable(files, chart, turn)
@@ -186,17 +207,19 @@ pub spec fn are_same_files(a: [List<u8>], b: [List<u8>]) -> Bool {
   (every file in a { b.has(file) }) and every file in b { a.has(file) }
 }
 
-// The same orders count, however the files are shuffled or repeated.
+// The same orders count, and the same receipts are given, however the files are shuffled or
+// repeated.
 pub proof fn arrival_is_ignored(a: [List<u8>], b: [List<u8>], chart: Chart, turn: Size) {
   require are_same_files(a, b)
-  claim if orders_by_player(a, chart, turn) returns from_a {
-    if orders_by_player(b, chart, turn) returns from_b { from_a == from_b }
+  claim if settle(a, chart, turn) returns from_a {
+    if settle(b, chart, turn) returns from_b { from_a == from_b }
   }
 
   if readable(a, chart, turn) returns in_a {
     if readable(b, chart, turn) returns in_b {
       prove every player in 0..chart.players.size {
         choose(in_a, player) == choose(in_b, player)
+          and receipt_for(in_a, player) == receipt_for(in_b, player)
       } by {
         choice_ignores_order(in_a, in_b, player)
       }
@@ -208,4 +231,5 @@ proof fn choice_ignores_order(a: List<Orders>, b: List<Orders>, player: Size) {
   require every orders in a { b.has(orders) }
   require every orders in b { a.has(orders) }
   claim choose(a, player) == choose(b, player)
+  claim receipt_for(a, player) == receipt_for(b, player)
 }

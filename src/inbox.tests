@@ -8,9 +8,13 @@ fn from_ana(revision: Int, port: Str) -> List<u8> {
 
 fn verdicts(files: [List<u8>]) -> List<Verdict> { judge(files, read_setup(coast).chart, 1) }
 
+fn receipts(files: [List<u8>]) -> List<Receipt> {
+  settle(files, read_setup(coast).chart, 1).receipts
+}
+
 // The port that the orders which count send Paloma to.
 fn destination(files: [List<u8>]) -> Size? {
-  chosen = orders_by_player(files, read_setup(coast).chart, 1)
+  chosen = settle(files, read_setup(coast).chart, 1).orders
   (try chosen[0]).routes[0].calls[0].port
 }
 
@@ -31,11 +35,13 @@ test "different orders with the highest revision leave the player missing" {
   files = [from_ana(1, "Habana"), from_ana(2, "Matanzas"), from_ana(2, "Baracoa")]
   expect destination(files) is none
   expect verdicts(files) == [:replaced(0), :conflicting(0), :conflicting(0)]
+  expect receipts(files) == [:set_aside(2), :no_file]
 }
 
 test "a higher revision settles a conflict" {
   files = [from_ana(1, "Habana"), from_ana(2, "Matanzas"), from_ana(1, "Baracoa")]
   expect destination(files) == 1 and verdicts(files) == [:replaced(0), :accepted(0), :replaced(0)]
+  expect receipts(files) == [:accepted(2), :no_file]
 }
 
 test "a refused file, or another player's, takes nothing from a good one" {
@@ -44,4 +50,5 @@ test "a refused file, or another player's, takes nothing from a good one" {
   mistake = Mistake { line: 6, problem: :unknown_name("Moa") }
   expect destination(files) == 1
   expect verdicts(files) == [:refused(mistake), :accepted(0), :accepted(1)]
+  expect receipts(files) == [:accepted(1), :accepted(5)]
 }

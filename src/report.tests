@@ -1,4 +1,4 @@
-import ./inbox { orders_by_player }
+import ./inbox { settle }
 import ./orders { Call }
 import ./samples { coast }
 import ./setup { read_setup }
@@ -11,7 +11,7 @@ fn after(turns: Size, setup: Str = coast) -> World {
   var game = World.new(read_setup(setup))
   file = concat(["game Norte\nturn 1\nplayer Ana\nvoyage Paloma\ncall Baracoa\nend"])
   for _ in 0..turns {
-    game.play_turn(orders_by_player([file], game.chart, game.turn()))
+    game.play_turn(settle([file], game.chart, game.turn()).orders)
   }
 
   game

@@ -67,6 +67,7 @@ fn fits_its_chart(world: World) -> Bool {
     and chart.boats.all(boat => boat.owner < chart.players.size)
     and sizes_by_boat.all(size => size == chart.boats.size)
     and world.homes.size == chart.players.size
+    and (world.receipts.is_empty() or world.receipts.size == chart.players.size)
     and world.markets.size == chart.ports.size
     and world.markets.all(stalls => stalls.size == chart.goods.size)
     and world.holds.all(hold => hold.cargo.size == chart.goods.size)

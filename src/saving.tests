@@ -1,5 +1,5 @@
 import ./account { Account, Taking, Visit, days_waited_in }
-import ./inbox { orders_by_player }
+import ./inbox { settle }
 import ./market { Hold, Outcome, Trade }
 import ./news { BoatNews, MarketNews }
 import ./samples { coast }
@@ -10,7 +10,7 @@ fn under_way() -> World {
   var world = World.new(read_setup(coast))
   routes = "voyage Paloma\ncall Baracoa\nbuy 3 coffee at 20\nstanding Paloma\ncall Matanzas"
   file = concat(["game Norte\nturn 1\nplayer Ana\n{routes}\nend"])
-  world.play_turn(orders_by_player([file], world.chart, 1))
+  world.play_turn(settle([file], world.chart, 1).orders)
   world
 }
 
@@ -32,7 +32,7 @@ test "a save that's cut short, or has any byte changed, is refused" {
 test "a world that doesn't fit its chart is refused, even with a good checksum" {
   var world = under_way()
   afloat = BoatNews { boat: 2, league: 9, coins: 0, cargo: [0, 0] }
-  match each(0..13) {
+  match each(0..14) {
     0 => world.chart.players[0].home = 3
     1 => world.chart.boats[0].owner = 2
     2 => world.holds.truncate(2)
@@ -45,6 +45,7 @@ test "a world that doesn't fit its chart is refused, even with a good checksum" 
     9 => world.homes[0].note(News { day: 1, fact: :boat(BoatNews { ..afloat, boat: 3 }) })
     10 => world.homes[0].note(News { day: 1, fact: :boat(BoatNews { ..afloat, league: 10 }) })
     11 => world.holds[1] = Hold.new(world.chart.boats[1].capacity + 1, 50, 2)
+    12 => world.receipts = [:no_file]
     else =>
       world.logbooks[1].note(News { day: 1, fact: :market(MarketNews { port: 2, quotes: [] }) })
   }
@@ -57,7 +58,7 @@ test "an account that doesn't fit the chart or its boat is refused, even with a 
   var world = World.new(read_setup(coast))
   routes = "voyage Paloma\ncall Matanzas\nbuy 1 sugar at 9\ncall Baracoa"
   file = concat(["game Norte\nturn 1\nplayer Ana\n{routes}\nend"])
-  world.play_turn(orders_by_player([file], world.chart, 1))
+  world.play_turn(settle([file], world.chart, 1).orders)
   expect load(save(world)) == world
 
   ordered = Trade { side: :buy, good: 2, crates: 1, limit: 9 }

@@ -103,8 +103,9 @@ test "a game that was saved without due days gives the reports that a newer one 
   routes = "voyage Paloma\ncall Habana\n{calls}voyage Gaviota\ncall Habana\n{calls}"
   newer = later(started(routes, "voyage Sardina\n{calls}"))
   (player, turns) = (each(ana, beto), each(0..4))
-  expect report(later(Game.load(before_due_days), turns), player)
-    == report(later(newer, turns), player)
+  var expected = report(later(newer, turns), player)
+  if turns == 0 { expected.receipt = none }
+  expect report(later(Game.load(before_due_days), turns), player) == expected
 }
 
 // Paloma called at Gibara on day 7, and has Matanzas, Habana and Gibara to go.

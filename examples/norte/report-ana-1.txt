@@ -1,4 +1,5 @@
 Norte: report for Ana on the evening of day 7. The next turn is 2.
+Your orders for turn 1: revision 1 was accepted.
 
 THE COAST  (@ is home, and ? marks where a boat was last heard of)
     0  Habana      @ ~ Gaviota?

@@ -222,10 +222,30 @@ static bool draw_route(const turns_Chart *chart, const char *kind, int64_t boat,
   return calls.size > 0;
 }
 
+static void draw_receipt(const turns_Report *report) {
+  if (!report->receipt.is_some) return;
+
+  const turns_Receipt *receipt = &report->receipt.value;
+  printf("Your orders for turn %" PRId64 ": ", report->next_turn - 1);
+  switch (receipt->kind) {
+  case turns_Receipt_accepted:
+    printf("revision %" PRId64 " was accepted.\n", receipt->accepted);
+    break;
+  case turns_Receipt_set_aside:
+    printf("different orders shared revision %" PRId64 ", so all were set aside, and earlier orders stand.\n",
+           receipt->set_aside);
+    break;
+  case turns_Receipt_no_file:
+    puts("no file was accepted, so earlier orders stand.");
+    break;
+  }
+}
+
 void draw_report(const turns_Report *report) {
   const turns_Chart *chart = &report->chart;
   printf("%.*s: report for %.*s on the evening of day %" PRId64 ". The next turn is %" PRId64 ".\n",
          TEXT(chart->game), TEXT(chart->players.data[report->player].name), report->day, report->next_turn);
+  draw_receipt(report);
   draw_map(report);
 
   puts("\nMARKETS");

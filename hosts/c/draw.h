@@ -5,7 +5,7 @@
 // The library's text has no zero byte after it, so it's printed with "%.*s".
 #define TEXT(text) (int)(text).size, (text).data
 
-// Prints a player's map, prices, boats, accounts and orders.
+// Prints a player's receipt, map, prices, boats, accounts and orders.
 void draw_report(const turns_Report *report);
 
 #endif

@@ -16,6 +16,7 @@ pub spec fn World.has_fitting_state(self) -> Bool {
     and @holds.size == boats
     and @logbooks.size == boats
     and @homes.size == @chart.players.size
+    and (@receipts.is_empty() or @receipts.size == @chart.players.size)
     and @markets.size == @chart.ports.size
     and (every stalls in @markets { stalls.size == @chart.goods.size })
     and (every hold in @holds { hold.cargo.size == @chart.goods.size })

@@ -14,7 +14,7 @@ diff report-ana-1.txt ana.txt
 "$CLUB" report idle.game Caridad > idle.txt
 diff idle.txt busy.txt
 
-# The orders in a report can be handed in as they are.
+# The orders in a report can be handed in as they are, and then do no more than a file with none.
 {
   printf 'game Norte\nturn 2\nplayer Ana\n'
   sed '1,/^ORDERS/d' ana.txt
@@ -22,8 +22,9 @@ diff idle.txt busy.txt
 } > again.txt
 "$CLUB" check 1.game again.txt > /dev/null
 "$CLUB" play 1.game 2.game again.txt > /dev/null
-"$CLUB" play 1.game missed.game > /dev/null
-cmp 2.game missed.game
+printf 'game Norte\nturn 2\nplayer Ana\nend\n' > none.txt
+"$CLUB" play 1.game unchanged.game none.txt > /dev/null
+cmp 2.game unchanged.game
 
 # A long stretch of empty coast takes one row of the map.
 sed 's/league 11/league 1000000/' setup.txt > far.txt
