@@ -35,7 +35,12 @@ pub data Homecoming { boat: Size, due: Due? }
 
 // The evening on which a boat lies at home with no calls left, and the turn of the next morning.
 // The day is the report's own just if the boat is home now, and is otherwise later.
-pub data Due { day: Size, turn: Size }
+pub data Due {
+  day: Size,
+  turn: Size,
+  // The day that the boat has missed, or none if it isn't overdue. If it is, `day` is tomorrow.
+  missed: Size? = none,
+}
 
 pub fn report_for(world: World, player: Size) -> Report {
   claim result.tells_home(world, player)
@@ -112,6 +117,7 @@ spec fn are_own_homecomings(homecomings: [Homecoming], world: World, player: Int
   (every shown in homecomings {
     world.chart.boats.get(shown.boat)?.owner == player
       and world.is_told_due(shown.boat, shown.due?.day)
+      and world.is_told_missed(shown.boat, if shown.due is some(due) { due.missed } else { none })
       and if shown.due is some(due) { 7 * (due.turn - 1) < due.day + 1 <= 7 * due.turn }
   })
     and every boat, listed in world.chart.boats {

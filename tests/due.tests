@@ -90,9 +90,16 @@ test "a wait that no boat has carried home doesn't show" {
     == report(later(crowded(6, 0), turns), ana)
 }
 
-test "an overdue boat is due tomorrow, however late it really is" {
+test "an overdue boat has missed its day and is due tomorrow, however late it really is" {
   expect due(later(crowded(6, 0), 2)) == on(21, 4)
-  expect due(later(crowded(6, each(1, 2)), 2)) == on(22, 4)
+  expect due(later(crowded(6, each(1, 2)), 2)) == Due { day: 22, turn: 4, missed: 18 }
+}
+
+test "a boat that's late, but lies at home waiting for a berth, isn't overdue" {
+  route = "call Habana\n".repeat(6)
+  game = started("voyage Paloma\n{route}\nvoyage Gaviota\n{route}", "voyage Sardina\n{route}")
+  told = homecomings(later(game)) + homecomings(later(game), beto)
+  expect told.all(shown => shown.due is some(due) and due.day > 14 and due.missed is none)
 }
 
 // src/saving.tests describes it.

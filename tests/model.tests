@@ -324,13 +324,17 @@ fn Model.accounts_for(self, player: Int) -> List<BoatAccount> {
 
 fn Model.homecomings_for(self, player: Int) -> List<Homecoming> {
   @orders_for(player).map(shown => {
-    day = @day_due(shown.boat)
-    Homecoming { boat: shown.boat, due: Due { day, turn: (day + 1).ceil_div(7) } }
+    boat = @boats[shown.boat]
+    counted = @day_counted(shown.boat)
+    is_overdue = boat.league != boat.home and counted <= @day
+    day = if is_overdue { @day + 1 } else { counted }
+    missed: Size? = if is_overdue { counted } else { none }
+    Homecoming { boat: shown.boat, due: Due { day, turn: (day + 1).ceil_div(7), missed } }
   })
 }
 
 // A boat that's away is counted from its newest page at home, as a player would do on the map.
-fn Model.day_due(self, number: Int) -> Int {
+fn Model.day_counted(self, number: Int) -> Int {
   boat = @boats[number]
   if boat.league == boat.home {
     return @walk(@day, boat.home, as_calls(boat.stops), boat.home)
@@ -338,12 +342,10 @@ fn Model.day_due(self, number: Int) -> Int {
 
   pages = @homes[boat.owner].pages.keys().filter(page => page.boat == number)
   newest = pages.max_by(page => page.number) else panic("it took its orders at home")
-  counted = match newest.entry.event {
+  match newest.entry.event {
     :took(_) => @walk(newest.entry.day - 1, boat.home, newest.left, boat.home)
     :called(visit) => @walk(newest.entry.day, @ports[visit.port].league, newest.left, boat.home)
   }
-
-  max(counted, @day + 1)
 }
 
 // The evening on which a boat is home with no calls left, if it always finds a berth.
@@ -660,6 +662,12 @@ test "no boat is home before it's due, and one that never waits is home just the
       expect report.day <= due.day <= rest.day
       expect rest.has_waited or due.day == rest.day
       expect (due.day == report.day) == (rest.day == report.day)
+
+      // One that's called overdue really is late, and missed that day on the voyage that it's on.
+      if due.missed is some(missed) {
+        expect missed <= report.day < rest.day and rest.has_waited
+        expect rests.all(other => other.day < missed or other.day > report.day)
+      }
     }
   }
 }

@@ -17,6 +17,18 @@ pub spec fn World.is_told_due(self, boat: Size, told: Size?) -> Bool {
   }
 }
 
+// A boat is overdue just if it's away, and the day counted from its newest entry to have come home
+// is today or earlier. That's the day that its owner is told it has missed.
+pub spec fn World.is_told_missed(self, boat: Size, told: Size?) -> Bool {
+  account = @accounts.get(boat) else return false
+  is_overdue = not @is_seen_at_home(boat)
+    and account.home_day is not none
+    and account.due_day is some(due)
+    and due <= @day
+
+  if is_overdue { told == account.due_day } else { told is none }
+}
+
 // Whether the news at a boat's home is that it lies there tonight.
 pub spec fn World.is_seen_at_home(self, boat: Size) -> Bool {
   @chart.boats.get(boat) is some(listed)
@@ -56,6 +68,22 @@ pub proof fn due_day_is_kept(evenings: [World], eves: [World], boat: Size, at: S
   home_sees_its_boat(evenings[at], eves[at - 1], boat)
   day_keeps_fitting(evenings[at], eves[at - 1])
   homecoming_leaves_nothing_away(evenings[at], eves[at - 1], boat)
+}
+
+// If a boat's owner is told on the last of these evenings that it has `missed` a day, that day has
+// come and the boat isn't home. It has been kept waiting for a berth, and but for the waits that
+// home hasn't heard of, it would have been home on just that day.
+pub proof fn overdue_boat_is_late(evenings: [World], eves: [World], boat: Size, missed: Size) {
+  require are_days_of_a_voyage(evenings, eves, boat), eves.size >= 1
+  require evenings[eves.size].is_told_missed(boat, missed)
+
+  spec now = evenings[eves.size]
+  claim missed <= now.day and now.league_of(boat) != now.home_league_of(boat)
+  claim any evening in evenings { evening.days_waited(boat) > 0 }
+  claim missed == now.soonest_home(boat) - now.unheard_waits(boat)
+
+  voyage_is_counted(evenings, eves, boat, eves.size)
+  home_sees_its_boat(now, eves[eves.size - 1], boat)
 }
 
 // The boat is free on the first evening, and not again before the last.
