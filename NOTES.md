@@ -1,9 +1,7 @@
 # Notes
 
 ## Open questions
-- **Should a wait that home hasn't heard of count toward a due day?** Counting from where the boat really is would give that wait away, against rule 2. So a due day counts only the waits in entries that have come home. A late sighting of the boat elsewhere doesn't move it either, since a sighting doesn't say which calls were made.
-- **When is an overdue boat due?** The ticket doesn't say. It's due tomorrow, which is the soonest that it can come, and never on a day that's past.
-- **When is a boat due that was away when its game was saved without accounts?** Home has no record of its calls, and where it really is mustn't show (rule 2). So it has no due day, unless it lies at home, until one of its entries comes home.
+None.
 
 ## Rules that must always hold
 1. The order in which our files arrive never changes the result, and nor does a second copy of one.
@@ -22,6 +20,7 @@
 14. My boat never gets home from a voyage or a round before the day on which it was due.
 15. If my boat waits for no berth on a voyage or a round, it gets home on just that day.
 16. My report names a revision as accepted just if that file's orders were the ones taken, whatever the order of the files, and however many copies came. It never says what became of a rival's.
+17. A boat that's called overdue really is late, and being told so reveals nothing that hasn't reached my home.
 
 ## Other rules
 - Names match exactly, with their capitals and accents, but an accent may be stored with its letter or after it. No two boats share a name, even in different fleets, and no two ports share a league.
@@ -53,3 +52,6 @@
 - A trade of exactly 1000000 crates is a trade of `all`. It gives a reason even if all its crates are traded, and two files that differ only in that count as copies.
 - A report has the day on which each of the player's boats is due home: the evening on which it lies at its home port with no calls left. It counts a day for each league and each call of the voyage or round that the boat is on, and nothing for orders that are waiting.
 - A boat that lies at its home port is counted from the report's own day. So it's due on that day just if it has no calls left, and is then drawn as "home now".
+- A wait for a berth counts toward a due day only once its entry is home. A sighting of the boat elsewhere doesn't move the day, since it doesn't say which calls were made.
+- An overdue boat is due tomorrow.
+- A boat that has been away since before its game kept accounts has no due day, unless it lies at home, until one of its entries comes home.

@@ -68,7 +68,7 @@ A report gives the day on which each of the player's boats is due home: the even
 It uses only what has reached home, so a boat may be later than its day, but never earlier.
 
 - A boat that's away is counted from its newest entry to have come home. So a wait for a berth counts once its entry is home, and not before. A sighting of the boat elsewhere changes nothing.
-- A boat that's overdue is due tomorrow.
+- A boat is overdue if it's away, and the day so counted is the report's own or earlier. The report gives the day that she missed, and she's due tomorrow: "Paloma is overdue: she was due on day 7, and can't be home before day 8, in time for orders in turn 2". A boat that lies at home, or has no due day, is never overdue.
 - A boat that lies at home is counted from the report's day. With no calls left, it's due on that day, and is drawn as "home now".
 - A boat that has been away since before its game kept accounts has no due day until one of its entries comes home, except while it lies at home. Any other older save has them all at once.
 
@@ -116,7 +116,7 @@ out/turns.h describes each type, and [hosts/c/club.c](hosts/c/club.c) uses every
 | `turns_Game_new(setup)` | A game, or the mistake in the setup |
 | `turns_Game_check(&game, files)` | A verdict on each order file: accepted, replaced, conflicting or refused |
 | `turns_Game_play(&game, files)` | The same verdicts, having played the turn |
-| `turns_Game_report(&game, player)` | The chart, what became of that player's orders (`receipt`), the dated news at their home, their waiting orders, and their boats' accounts and due days (`homecomings`) |
+| `turns_Game_report(&game, player)` | The chart, what became of that player's orders (`receipt`), the dated news at their home, their waiting orders, and their boats' accounts and due days (`homecomings`, with `missed` for a boat that's overdue) |
 | `turns_Game_find_player(&game, name)` | The number of the player with that name |
 | `turns_Game_save(&game)`, `turns_Game_load(bytes)` | The game as bytes with a checksum, and back |
 | `turns_Game_chart(&game)`, `turns_Game_turn(&game)` | What everyone knows (the names, leagues, homes, berths and sizes of holds), and the next turn's number |

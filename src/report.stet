@@ -182,25 +182,29 @@ fn own_homecomings(world: World, player: Size) -> List<Homecoming> {
   claim are_own_homecomings(result, world, player)
 
   world.chart.boats_of(player).map(boat => {
-    due = day_due(world.chart, boat, world.day, world.homes[player], world.accounts[boat])
-    Homecoming { boat, due: due.map(day => Due { day, turn: turn_after(day) }) }
+    due = when_due(world.chart, boat, world.day, world.homes[player], world.accounts[boat])
+    Homecoming { boat, due }
   })
 }
 
 // This isn't given the boat's course, which would tell of waits that home hasn't heard of.
-fn day_due(chart: Chart, boat: Size, today: Size, home: Logbook, account: Account) -> Size? {
+fn when_due(chart: Chart, boat: Size, today: Size, home: Logbook, account: Account) -> Due? {
   // A boat that lies at home has handed in all its entries, but may be waiting for a berth there.
   league = chart.home_of(boat)
   if home.has_seen(boat, league, today) {
-    return Size(today + Course { league, calls: account.calls_left }.days_to_home(chart, league))
+    days = Course { league, calls: account.calls_left }.days_to_home(chart, league)
+    return due_on(Size(today + days))
   }
 
   // An account that was opened at sea holds nothing that home knows until an entry comes.
   if account.home_day is none { return none }
 
   // A boat that's overdue can't be home before tomorrow.
-  account.due_day.map(day => max(day, today + 1))
+  counted = try account.due_day
+  if counted <= today { Due { ..due_on(today + 1), missed: counted } } else { due_on(counted) }
 }
+
+fn due_on(day: Size) -> Due { Due { day, turn: turn_after(day) } }
 
 // Whether two worlds have the same chart and date, and the same receipt, news, orders and accounts
 // at a player's home. A boat that lies there has its calls with it.

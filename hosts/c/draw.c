@@ -180,6 +180,9 @@ static void draw_homecoming(const turns_Report *report, const turns_Homecoming *
   printf("    %.*s is ", TEXT(report->chart.boats.data[homecoming->boat].name));
   if (!homecoming->due.is_some) puts("away, with no due day until an entry comes home");
   else if (due->day == report->day) puts("home now");
+  else if (due->missed.is_some)
+    printf("overdue: she was due on day %" PRId64 ", and can't be home before day %" PRId64
+           ", in time for orders in turn %" PRId64 "\n", due->missed.value, due->day, due->turn);
   else printf("due home on day %" PRId64 ", free for orders in turn %" PRId64 "\n", due->day, due->turn);
 }
 
