@@ -1,6 +1,7 @@
 // Shows what damage to an order file is caught, and what isn't. README.md gives these figures. A
 // file has no checksum, since players type it.
 
+import /src/inbox { Verdict }
 import /src/lines { Mistake }
 import /src/orders { read_orders }
 import /src/saving
@@ -63,6 +64,33 @@ test "a comment can't swallow a voyage that was wiped to zeros" {
   to = file.find_bytes("otherwise") else panic("it's in the second")
   for at in from..to { file[at] = 0 }
   expect Game.new(norte).check([file]) == [:refused(Mistake { line: 5, problem: :not_text })]
+}
+
+test "a comment can't swallow a voyage that was overwritten with a disk's filler" {
+  var file = copy ana_1
+  from = file.find_bytes("to see") else panic("it's in the first comment")
+  to = file.find_bytes("until") else panic("it's in the second")
+  file[from..to].fill(each(0xe5, 0xf6, 0xaa))
+  expect Game.new(norte).check([file]) == [:refused(Mistake { line: 5, problem: :not_text })]
+}
+
+fn verdicts_with_comment(comment: [u8]) -> List<Verdict> {
+  Game.new(norte).check([ana_1.replace("to see", comment)])
+}
+
+test "a comment can have a rule or an older encoding, but not eight of one byte of 0x80 or more" {
+  latin_1: List<u8> = [0xa1, 0xa1, 0xa1, 'A', 't', 'e', 'n', 'c', 'i', 0xf3, 'n', '!', '!', '!']
+  for comment in [
+    latin_1,
+    List.filled(7, u8(0xe5)),
+    concat(["─".repeat(40)]),
+    concat(["-".repeat(70)]),
+  ] {
+    expect verdicts_with_comment(comment) == [:accepted(0)]
+  }
+
+  expect verdicts_with_comment(List.filled(8, u8(0xe5)))
+    == [:refused(Mistake { line: 5, problem: :not_text })]
 }
 
 test "a setup's line of goods can't swallow the port after a lone carriage return" {
