@@ -1,6 +1,7 @@
 // Shows what damage to an order file is caught, and what isn't. README.md gives these figures. A
 // file has no checksum, since players type it.
 
+import /src/chart { Chart }
 import /src/inbox { Verdict }
 import /src/lines { Mistake }
 import /src/orders { read_orders }
@@ -111,6 +112,44 @@ test "a file is refused if any stretch of it was wiped" {
       expect read_orders(wiped, chart, 1) fails Mistake { .. }
     }
   }
+}
+
+type HighByte = u8 where it >= 0x80
+
+test "eight or more of any byte from 0x80 up are refused at their line, anywhere in either file" (
+  filler: HighByte,
+  more: u8,
+) {
+  set_time_limit(120s)
+
+  chart = Game.new(norte).chart()
+  for is_setup in [true, false] {
+    file = if is_setup { norte } else { ana_1 }
+    for from in 0..=file.size - 8 {
+      var wiped = copy file
+      wiped[from..min(from + 8 + more, file.size)].fill(filler)
+      mistake = Mistake { line: 1 + file[..from].count(byte => byte == '\n'), problem: :not_text }
+      expect mistake_in(wiped, is_setup, chart) == mistake
+    }
+  }
+}
+
+fn mistake_in(file: [u8], is_setup: Bool, chart: Chart) -> Mistake? {
+  {
+    if is_setup { _ = read_setup(file) } else { _ = read_orders(file, chart, 1) }
+  } catch mistake {
+    return mistake
+  }
+
+  none
+}
+
+// These are letters and signs in Latin-1.
+type Letter = u8 where 0xa0 <= it <= 0xfe
+
+test "a comment can have any number of shorter runs" (a: Letter, b: Letter) {
+  runs = concat([List.filled(7, u8(a)), if a == b { " " } else { [u8(b)] }])
+  expect verdicts_with_comment(concat([runs, runs, runs])) == [:accepted(0)]
 }
 
 // The file with another ending for one of its lines, for each line in turn.
