@@ -10,7 +10,7 @@ None.
 4. If I miss a turn, my boats follow their standing orders once their voyages are done. No file in another player's name can move my boats.
 5. A port never berths more boats than it has berths, and no boat that has waited less gets in ahead of mine.
 6. Trading never makes or loses a crate, overfills my hold, spends coins that I lack, or breaks my price limit.
-7. A file that's cut short before its `end`, has a wiped stretch, or has a line that can't be read as an order of mine, is refused whole, and none of it is obeyed. Damage that leaves good orders isn't caught: the file is obeyed as it reads.
+7. A file that's cut short before its `end`, has a wiped stretch (a byte of 0x00 or 0xff, or the same byte of 0x80 or more eight times in a row), or has a line that can't be read as an order of mine, is refused whole, and none of it is obeyed. Damage that leaves good orders isn't caught, as when a wipe is to spaces: the file is obeyed as it reads.
 8. Every piece of news was true on its date.
 9. If my file is accepted, its orders are the ones that wait for my boats.
 10. A game that's saved can be loaded, and is the same game.

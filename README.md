@@ -75,7 +75,9 @@ It uses only what has reached home, so a boat may be later than its day, but nev
 ## Files
 Files are UTF-8 text. A name is one word, `#` starts a comment, indents don't matter, and the last line is `end`. Crates, coins, prices and leagues go up to 1,000,000.
 
-A file is refused whole, with its line, if it stops before its `end` or has a line that doesn't fit the forms below, such as an unknown word or name, a number out of range or a rival's boat. So is an order file for another game or turn, and any file with a wiped stretch, a stray line break or another control character inside a line, even in a comment. Players type these files, so they have no checksum, and **damage that leaves good orders isn't caught.** A changed digit, a lost line or a line that has become a comment is obeyed as it reads. Of the 2,536 one-bit changes to [ana-1.txt](examples/norte/ana-1.txt), 34 are accepted as different orders, and 22 of those change more than the accounts in that turn.
+A file is refused whole, with its line, if it stops before its `end` or has a line that doesn't fit the forms below, such as an unknown word or name, a number out of range or a rival's boat. So is an order file for another game or turn, and any file with a wiped stretch, a stray line break or another control character inside a line, even in a comment. A wiped stretch is known by a byte of 0x00 or 0xff, or by the same byte of 0x80 or more eight times in a row. **A wipe to spaces or other plain characters can pass,** and so can a shorter run.
+
+Players type these files, so they have no checksum, and **damage that leaves good orders isn't caught.** A changed digit, a lost line or a line that has become a comment is obeyed as it reads. Of the 2,536 one-bit changes to [ana-1.txt](examples/norte/ana-1.txt), 34 are accepted as different orders, and 22 of those change more than the accounts in that turn.
 
 An order file:
 

@@ -74,12 +74,25 @@ fn words_of(raw: [u8]) -> List<Text>? {
   words
 }
 
-// A line break of another kind, or a stretch that was wiped to 0 or 0xff, would let one line
-// swallow the next ones. This goes for comments too, which otherwise needn't even be UTF-8.
+// A line break of another kind, or a stretch that was wiped, would let one line swallow the next
+// ones. This goes for comments too, which otherwise needn't even be UTF-8.
 fn could_hide_lines(raw: [u8]) -> Bool {
-  raw.has(0xff) or raw.trim().utf8_lossy().chars.any(char => {
+  raw.has(0xff) or has_filler(raw) or raw.trim().utf8_lossy().chars.any(char => {
     char != '\t' and char is '\u{0}'..='\u{1f}' | '\u{7f}'..='\u{9f}' | '\u{2028}' | '\u{2029}'
   })
+}
+
+const shortest_filler = 8
+
+// Whether a byte of 0x80 or more is repeated, as where a disk was formatted. UTF-8 never has that.
+fn has_filler(raw: [u8]) -> Bool {
+  var run_start = 0
+  for at, byte in raw {
+    if byte != raw[run_start] { run_start = at }
+    if byte >= 0x80 and at + 1 - run_start >= shortest_filler { return true }
+  }
+
+  false
 }
 
 pub fn Line.mistake(self, take problem: Problem) -> Mistake { Mistake { line: @number, problem } }
