@@ -48,6 +48,21 @@ expect 1 "club: lost.txt: No such file or directory" play 1.game 2.game lost.txt
 expect 1 "ana-1.txt: refused, line 2: expected \`seed NUMBER\`" new ana-1.txt 2.game
 [ ! -e 2.game ]
 
+# This is before-receipts.game with a later version's number, and the checksum to match.
+cp "$ROOT/tests/saves/version-23.game" newer.game
+expect 1 "club: newer.game: this game was saved by a newer program" report newer.game Ana
+expect 1 "club: newer.game: this game was saved by a newer program" play newer.game 2.game
+[ ! -e 2.game ]
+
+# Damage is still damage, whichever program wrote the save.
+for game in 1.game newer.game; do
+  head -c $(($(wc -c < $game) - 1)) $game > cut.game
+  expect 1 "club: cut.game: this saved game is damaged" report cut.game Ana
+  LC_ALL=C sed 's/Gibara/Fibara/' $game > changed.game
+  expect 1 "club: changed.game: this saved game is damaged" report changed.game Ana
+done
+expect 1 "club: ana-1.txt: this isn't a saved game" report ana-1.txt Ana
+
 expect 1 "club: Eva: no player has this name" report 1.game Eva
 
 # A player is found whether her accent is stored with its letter or after it.
