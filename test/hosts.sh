@@ -13,6 +13,7 @@ cc -std=gnu11 -O1 -g -Wall -Wextra -Werror -fsanitize=address,undefined -fno-san
 export ASAN_OPTIONS=exitcode=99 UBSAN_OPTIONS=exitcode=99
 for script in hosts/c/tests/*.sh; do
   mkdir "$work/files"
-  (root=$PWD; cd "$work/files"; CLUB="$work/club" ROOT="$root" sh "$root/$script")
+  (root=$PWD; cd "$work/files"; CLUB="$work/club" ROOT="$root" sh "$root/$script") ||
+    { echo "$script failed"; exit 1; }
   rm -r "$work/files"
 done

@@ -49,11 +49,12 @@ expect 1.game Ana "Paloma is due home on day 15, free for orders in turn 3" \
   "Gaviota is due home on day 14, free for orders in turn 3"
 expect 2.game Ana "Paloma is due home on day 15, free for orders in turn 3" "Gaviota is home now"
 
-# Both were due on day 14, and the one that waited at Gibara isn't home.
+# Both were due on day 14, and the one that waited at Gibara lies at home with a call left. So she
+# isn't overdue.
 play 'voyage Paloma\ncall Gibara\ncall Habana\nvoyage Gaviota\ncall Gibara\ncall Habana'
 "$CLUB" report 2.game Ana > report.txt
 [ "$(grep -c 'is home now$' report.txt)" = 1 ]
-[ "$(grep -c 'is overdue: she was due on day 14, and can.t be home before day 15, in time for orders in turn 3$' report.txt)" = 1 ]
+[ "$(grep -c 'is due home on day 15, free for orders in turn 3$' report.txt)" = 1 ]
 
 expect "$ROOT/tests/saves/before-accounts.game" Ana \
   "Paloma is away, with no due day until an entry comes home" "Gaviota is home now"
