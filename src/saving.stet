@@ -8,7 +8,11 @@ import ./news { Logbook, News }
 import ./orders { Call, are_on_chart }
 import ./world { World, is_in_reach }
 
-pub type BadSave = not_a_game | damaged
+pub type BadSave =
+  | not_a_game
+  | damaged
+  // Its checksum is right, but it's in a form that this program can't read.
+  | newer
 
 const mark = "Turns Carried by Hand\n"
 const checksum_size = 4
@@ -34,6 +38,25 @@ pub fn save(world: World) -> List<u8> {
 pub fn load(saved: [u8]) -> World fails BadSave {
   claim if succeeds {
     result.fits_its_chart() and result.no_news_outran_the_boats()
+  }
+
+  // A save that's just as it was written is called damaged only if it holds an impossible game, and
+  // one that isn't is never put down to a newer program.
+  spec end = saved.size - checksum_size
+  claim if saved.starts_with(mark)
+      and end >= mark.size
+      and saved.le32(end) == crc32(0, saved[..end]) {
+    if bytes.try_decode<World>(saved[mark.size..end]) is some(held) {
+      if held.fits_its_chart() and held.no_news_outran_the_boats() {
+        succeeds
+      } else {
+        fails :damaged
+      }
+    } else {
+      fails :newer
+    }
+  } else {
+    if saved.starts_with(mark) { fails :damaged } else { fails :not_a_game }
   }
 
   world = decode(saved)

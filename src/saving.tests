@@ -29,6 +29,31 @@ test "a save that's cut short, or has any byte changed, is refused" {
   }
 }
 
+fn with_checksum(encoded: [u8]) -> List<u8> {
+  var saved = concat([mark, encoded])
+  saved.put_le32(crc32(0, saved))
+  saved
+}
+
+test "a save with a later version, a new field or a new case is from a newer program" {
+  var encoded = bytes.encode(World { ..under_way(), receipts: [:no_file, :no_file] })
+
+  // A record has its count of fields, two bytes for each name, and then the values, version first.
+  values = 1 + 2 * Int(encoded[0] - 128)
+  match each(0..3) {
+    0 => encoded[values] += 1
+    1 => encoded =
+      concat([[encoded[0] + 1], encoded[1..values], [0xff, 0xff], encoded[values..], [1]])
+    else => encoded = encoded.replace(
+      bytes.number_of_name("no_file").le_bytes(),
+      bytes.number_of_name("too_late").le_bytes(),
+    )
+  }
+
+  expect bytes.Tree.read(encoded) is not none
+  expect load(with_checksum(encoded)) fails :newer
+}
+
 test "a world that doesn't fit its chart is refused, even with a good checksum" {
   var world = under_way()
   afloat = BoatNews { boat: 2, league: 9, coins: 0, cargo: [0, 0] }
