@@ -55,3 +55,4 @@ None.
 - A wait for a berth counts toward a due day only once its entry is home. A sighting of the boat elsewhere doesn't move the day, since it doesn't say which calls were made.
 - An overdue boat is due tomorrow.
 - A boat that has been away since before its game kept accounts has no due day, unless it lies at home, until one of its entries comes home.
+- A save with the right checksum that can be read, but holds an impossible game, is called damaged. Any that can't be read is put down to a newer program, even if someone edited it and mended its checksum.

@@ -24,6 +24,8 @@ That prints [Ana's report](examples/norte/report-ana-1.txt), which begins:
 
 One person keeps the setup and the saved games, and hands out the reports. `play` never writes over a file, so until the reports go out, a week can be played again for a stick that turns up late. `check` exits with 1 if a file is refused or in conflict.
 
+**Don't throw away a save because an older club calls it damaged.** This program loads every earlier one's saves, but they can't read its own, and those from before reports had receipts say "this saved game is damaged" of a good one. Try it with the newest club first. This one says "this game was saved by a newer program" if a save's checksum is right, but it can't read its form.
+
 ## The game
 Ports lie along one coast, and each boat carries its own cargo and coins. A turn is seven days. In each:
 
@@ -60,7 +62,7 @@ A trade that falls short, or is for `all`, gives the first reason that holds onc
 - **Buying:** not dealt in here, hold full, sold out, too dear, too few coins.
 - **Selling:** not dealt in here, none left aboard, warehouse full, too cheap.
 
-An entry is in one turn's report only, so keep your reports. A game that was saved before there were accounts plays on, with accounts that begin empty. Older programs can't read what this one saves.
+An entry is in one turn's report only, so keep your reports. A game that was saved before there were accounts plays on, with accounts that begin empty.
 
 ### Due home
 A report gives the day on which each of the player's boats is due home: the evening on which it lies at its home port with no calls left. It also gives the turn in which the next morning falls. The count is a day for each league and each call of the voyage or round that the boat is on. Orders that are waiting add nothing.
@@ -120,7 +122,7 @@ out/turns.h describes each type, and [hosts/c/club.c](hosts/c/club.c) uses every
 | `turns_Game_play(&game, files)` | The same verdicts, having played the turn |
 | `turns_Game_report(&game, player)` | The chart, what became of that player's orders (`receipt`), the dated news at their home, their waiting orders, and their boats' accounts and due days (`homecomings`, with `missed` for a boat that's overdue) |
 | `turns_Game_find_player(&game, name)` | The number of the player with that name |
-| `turns_Game_save(&game)`, `turns_Game_load(bytes)` | The game as bytes with a checksum, and back |
+| `turns_Game_save(&game)`, `turns_Game_load(bytes)` | The game as bytes with a checksum, and back. A save is refused as `not_a_game`, `damaged` or `newer` |
 | `turns_Game_chart(&game)`, `turns_Game_turn(&game)` | What everyone knows (the names, leagues, homes, berths and sizes of holds), and the next turn's number |
 | `turns_describe(&mistake)` | A mistake in English. It's also data, so a caller can word it in Spanish |
 

@@ -69,7 +69,7 @@ fn decode(saved: [u8]) -> World fails BadSave {
 
   end = saved.size - checksum_size
   if end < mark.size or saved.le32(end) != crc32(0, saved[..end]) { fail :damaged }
-  bytes.try_decode<World>(saved[mark.size..end]) else fail :damaged
+  bytes.try_decode<World>(saved[mark.size..end]) else fail :newer
 }
 
 // The caller indexes the chart with a report's numbers, so even a file with a good checksum mustn't

@@ -160,7 +160,12 @@ test "an older save with a changed byte and a good checksum is refused or fits, 
     var changed = copy before_due_days[..end]
     changed[at] ^= 0x10
     changed.put_le32(crc32(0, changed))
-    world = load(changed) catch :damaged { continue }
+    world = load(changed) catch refusal {
+      can_be_read = bytes.try_decode<World>(changed[mark.size..end]) is not none
+      expect refusal == if can_be_read { :damaged } else { :newer }
+      continue
+    }
+
     expect fits_its_chart(world)
   }
 }

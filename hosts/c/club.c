@@ -38,6 +38,7 @@ static turns_Game load_game(const char *path) {
   turns_GameOrBadSave loaded = turns_Game_load((turns_Bytes){saved.data, saved.size});
   free(saved.data);
   if (loaded.kind == turns_GameOrBadSave_ok) return loaded.ok;
+  if (loaded.failed == turns_BadSave_newer) give_up(path, "this game was saved by a newer program");
   give_up(path, loaded.failed == turns_BadSave_damaged ? "this saved game is damaged" : "this isn't a saved game");
 }
 
