@@ -129,14 +129,15 @@ out/turns.h describes each type, and [hosts/c/club.c](hosts/c/club.c) uses every
 Free each result with its `turns_drop_…` function. Ports, goods, players and boats are numbered by their places in the chart.
 
 ## What's proved
-These hold for every call that returns. A turn is proved to leave the accepted orders at home, clear the entries that the last reports gave, play seven days by these rules, and do nothing else. The exact rules for a day are in [src/claims/](src/claims/).
+These hold for every call that returns. A turn is proved to leave the accepted orders at home, write the receipts, clear the entries that the last reports gave, play seven days by these rules, and do nothing else. The exact rules for a day are in [src/claims/](src/claims/).
 
 - **Arrival order.** Playing the same files in any order, or with second copies, leaves exactly the same game.
 - **Verdicts.** `check` and `play` give the same verdicts, and none depends on any news. Of a player's readable files, the highest revision is accepted, unless different orders share it. A player's waiting orders change just as their accepted file says, or not at all if they have none. So nothing of a refused file is obeyed.
+- **Receipts.** After a turn, every player's report has one. It names a revision as accepted just if that file's orders were the ones taken, and as set aside just if it was their highest and different orders shared it. Otherwise none of their files could be read. No refused file or rival's file changes it, and a new game has none.
 - **Sailing.** Each morning, a boat that's free at home takes its waiting voyage, or else its standing orders. It then sails a league toward its next call or its home, or waits for a berth, or makes the call. Other players can keep it waiting and trade against it, but can't send it anywhere.
 - **Berths.** Of the boats that are at a port for a call, as many get in as there are berths, and none gets in ahead of one that has waited longer. A wait grows by one each day, and ends at the berth.
 - **Trade.** A boat's cargo and coins change only at a berth, by no more crates than its call orders, and never for worse than its limits. It goes on until no more can be done. Each deal of a crate is at the quoted price and within the boat's purse. No boat ever carries more than the chart says that it can. A port's stock changes only by the crates that boats take or leave, and then by its town's draw, as far as the warehouse allows.
-- **Reports.** A report has all the news that's at the player's home, their own waiting orders, what has come home of their own boats' accounts, those boats' due days, the chart and the date. It depends on nothing else. Those orders change during a turn only when their boat is at home to take them.
+- **Reports.** A report has all the news that's at the player's home, their own receipt and waiting orders, what has come home of their own boats' accounts, those boats' due days and missed days, the chart and the date. It depends on nothing else. Those orders change during a turn only when their boat is at home to take them.
 - **News travels only aboard.** Each day, a boat learns only what it sees that evening, or hears word for word from a boat that it crosses or lies with. A home learns only what's in the logbook of a boat that lies in its port. None of that is held back, and nobody knows anything sooner than a boat could have brought it.
 - **Facts carry no other news.** What a day does to a place's market and boats depends only on them, the orders waiting there and the day's draws. The draws don't depend on anything that was played.
 - **News is true.** From a new game on, every piece of news is just what could be seen on the evening of its date.
@@ -146,7 +147,8 @@ These hold for every call that returns. A turn is proved to leave the accepted o
 - **Each entry is reported once.** An entry is in the report of the turn in which it comes home, and in no other. No earlier entry of that boat is skipped. The calls left in a report are just those that the boat had left after its newest entry to have come home.
 - **Due days are kept.** From when a boat takes a voyage or a round until it's home, every report gives it a due day, and the turn of the next morning. The boat never gets home before that day, and if it waits for no berth, it gets home on just that day. The day is the report's own just if the boat is home with no calls left.
 - **Due days give nothing away.** The day is counted when the boat takes its orders, and is put back by just the waits in the entries that come home. A report gives that day, or tomorrow if that's later, or counts from today if the boat lies at home.
-- **Saving.** Every game that this program saves can be loaded, and is then the same game, so all of the above holds from week to week.
+- **Overdue boats.** A report gives a missed day just if the boat is away and the day so counted has come, and it's that day. Such a boat really is late: it has been kept waiting for a berth, and but for the waits that home hasn't heard of, it would have been home on just that day.
+- **Saving.** Every game that this program saves can be loaded, and is then the same game, so all of the above holds from week to week. A save is put down to a newer program just if its checksum is right and it can't be read. It's called damaged just if its checksum is wrong, or it holds an impossible game.
 - **Order files.** Reading one never panics, and it can only give orders to the boats of the player that it names.
 
 The proofs begin with the orders as they were read, and with the game as it was started or taken from an older program's save. They end with the `Report` that the library returns. They take a file to be from the player that it names, and anyone can type that name. The one on saving assumes that two lookup tables (`Map`) are the same if they have the same entries in the same order.
@@ -154,14 +156,15 @@ The proofs begin with the orders as they were read, and with the game as it was 
 ## What's only tested
 - **Reading files:** that the orders and the setup are what their text says, that two files which say the same thing count as copies, and that a file is refused if it's cut short or wiped, is for another game or turn, or has a line that doesn't fit. Damage that leaves good orders isn't caught at all (see Files).
 - **Starting a game** with the setup's chart, stocks and purses, and each boat at home, with no days of waiting. A boat's first due day relies on that.
-- **Saves from older programs:** that they load as the same game, that one from before accounts opens with empty ones, and the due day of a voyage that was under way in one, including that it gives nothing away.
+- **Saves from older programs:** that they load as the same game, that one from before accounts opens with empty ones, that one from before receipts has none, and the due day and missed day of a voyage that was under way in one, including that they give nothing away.
 - **The prices that a port quotes,** and that the coins for a trade are the sum of its crates' prices.
 - **Accounts:** that a trade of `all` has a reason even after a million crates, and the size of a save.
 - **Due days:** that a new game's boats are due on day 0.
 - **Who goes first:** that the draw settles ties for a berth, that the draws are fair, that cargo is shared evenly, and that a call's trades are tried in their order.
-- **The order of a report's lists,** refusing a save whose bytes were damaged, and the C caller, including what it draws.
+- **The order of a report's lists,** that damage to a save spoils its checksum, that a later version, field or case can't be read, and the C caller, including what it draws.
+- **Building:** [test/try-it.sh](test/try-it.sh) runs the commands under "Try it" in a fresh copy. If it stops with `unrecorded-schemas`, run `stet accept turns.stet`, and commit saved/.
 
-Random games are also compared, verdict by verdict and report by report, with a plain model of the rules, and saved and loaded between turns. They have revisions, copies, conflicts and spoiled files, ports and routes in any order, goods that a port lacks, and trades of `all`. Other random games check, from the reports alone, that each account adds up, with no entry repeated, missing or home too soon. Others check each due day against the day on which the model's boat gets home.
+Random games are also compared, verdict by verdict and report by report, with a plain model of the rules, and saved and loaded between turns. They have revisions, copies, conflicts and spoiled files, ports and routes in any order, goods that a port lacks, and trades of `all`. Other random games check, from the reports alone, that each account adds up, with no entry repeated, missing or home too soon. Others check each due day and missed day against the day on which the model's boat gets home.
 
 ## What's checked at run time
 `load` refuses a save that doesn't fit its chart, has news that outran the boats, or has an account that's out of step with its boat's calls. It can't tell whether a forged save's news, entries and due days are true, or its names and numbers are ones that a game could have. Indexes and sums that aren't proved are checked as they run, and a failed check aborts the caller unless it uses `turns_TRY`.
