@@ -1,36 +1,18 @@
 #!/bin/sh
-# Tests how the caller words the accounts. It runs in an empty folder, with CLUB and ROOT set.
+# Tests how the caller words the accounts.
 set -eu
+. "$ROOT/hosts/c/helpers.sh"
 
-# expect GAME PLAYER, with the wanted lines as its input
-expect() {
-  "$CLUB" report "$1" "$2" | sed "1,/^CAPTAINS' ACCOUNTS/d; /^\$/,\$d" > drawn.txt
-  diff - drawn.txt
-}
+# This is Costa, changed so that the accounts need every wording. Matanzas has one crate of coffee to
+# sell out of, Gibara has a full warehouse of sugar, Gaviota is small and poor, and Caridad has no boats.
+sed '/^port Matanzas/a\
+stall coffee stock 1 room 1 price 1 1 change 0 0
+s/stall coffee stock 2 room 2/stall sugar stock 1 room 1/
+s/Gaviota hold 5 coins 10/Gaviota hold 1 coins 2/
+/^end/i\
+player Caridad home Gibara' "$ROOT/tests/costa.txt" > setup.txt
 
-cat > setup.txt <<END
-game Costa
-seed 1
-goods sugar coffee
-port Habana league 0 berths 1
-  stall sugar stock 0 room 10 price 10 19 change 0 0
-port Matanzas league 2 berths 2
-  stall sugar stock 10 room 10 price 3 12 change 0 0
-  stall coffee stock 1 room 1 price 1 1 change 0 0
-port Gibara league 6 berths 1
-  stall sugar stock 1 room 1 price 5 5 change 0 0
-player Ana home Habana
-  boat Paloma hold 5 coins 100
-  boat Gaviota hold 1 coins 2
-player Beto home Habana
-  boat Sardina hold 5 coins 100
-player Caridad home Gibara
-end
-END
-cat > ana.txt <<END
-game Costa
-turn 1
-player Ana
+order_file Costa 1 Ana '
 voyage Paloma
   call Matanzas
     buy 5 sugar at 5
@@ -43,17 +25,15 @@ voyage Paloma
 standing Gaviota
   call Matanzas
     buy all sugar at 20
-    sell 1 coffee at 0
-end
-END
-printf 'game Costa\nturn 2\nplayer Beto\nvoyage Sardina\ncall Matanzas\nbuy 1 sugar at 9\ncall Matanzas\nbuy all sugar at 20\nend' > beto.txt
+    sell 1 coffee at 0' > ana.txt
+order_file Costa 2 Beto 'voyage Sardina\ncall Matanzas\nbuy 1 sugar at 9\ncall Matanzas\nbuy all sugar at 20' > beto.txt
 
 "$CLUB" new setup.txt 0.game
 "$CLUB" play 0.game 1.game ana.txt > /dev/null
 "$CLUB" play 1.game 2.game beto.txt > /dev/null
 "$CLUB" play 2.game 3.game > /dev/null
 
-expect 1.game Ana <<END
+expect_accounts 1.game Ana <<END
   Paloma, hold of 5 crates
     Paloma is due home on day 19, free for orders in turn 3
     Day 1: took a voyage, with 100 coins
@@ -80,16 +60,16 @@ expect 1.game Ana <<END
     Calls left as of day 6: all those just taken
 END
 
-expect 1.game Beto <<END
+expect_accounts 1.game Beto <<END
   Sardina, hold of 5 crates: no entries yet
     Sardina is home now
 END
 
-expect 1.game Caridad <<END
+expect_accounts 1.game Caridad <<END
   None.
 END
 
-expect 2.game Beto <<END
+expect_accounts 2.game Beto <<END
   Sardina, hold of 5 crates
     Sardina is home now
     Day 8: took a voyage, with 100 coins
@@ -102,7 +82,7 @@ expect 2.game Beto <<END
     Calls left as of day 11: none
 END
 
-expect 3.game Ana <<END
+expect_accounts 3.game Ana <<END
   Paloma, hold of 5 crates
     Paloma is home now
     Day 13: called at Gibara, no wait, leaving 124 coins, 1 sugar, 1 coffee
@@ -123,15 +103,15 @@ expect 3.game Ana <<END
     Calls left as of day 21: all those just taken
 END
 
-expect 3.game Beto <<END
+expect_accounts 3.game Beto <<END
   Sardina, hold of 5 crates: no new entries
     Sardina is home now
     Calls left as of day 11: none
 END
 
 # Three boats want Habana's one berth on day 1.
-printf 'game Costa\nturn 1\nplayer Ana\nvoyage Paloma\ncall Habana\nvoyage Gaviota\ncall Habana\nend' > ana.txt
-printf 'game Costa\nturn 1\nplayer Beto\nvoyage Sardina\ncall Habana\nend' > beto.txt
+order_file Costa 1 Ana 'voyage Paloma\ncall Habana\nvoyage Gaviota\ncall Habana' > ana.txt
+order_file Costa 1 Beto 'voyage Sardina\ncall Habana' > beto.txt
 "$CLUB" play 0.game crowded.game ana.txt beto.txt > /dev/null
 for player in Ana Beto; do "$CLUB" report crowded.game $player; done | grep called | sed 's/, leaving.*//' | sort > waits.txt
 diff - waits.txt <<END

@@ -1,21 +1,11 @@
 #!/bin/sh
-# Tests how the caller keeps files. It runs in an empty folder, with CLUB and ROOT set.
+# Tests how the caller keeps files.
 set -eu
+. "$ROOT/hosts/c/helpers.sh"
 cp "$ROOT"/examples/norte/*.txt .
 
-# expect STATUS OUTPUT ARGUMENTS...
-expect() {
-  wanted="$1: $2"
-  shift 2
-  status=0
-  output=$("$CLUB" "$@" 2>&1) || status=$?
-  [ "$status: $output" = "$wanted" ] && return
-  printf 'club %s gave\n%s\nand not\n%s\n' "$*" "$status: $output" "$wanted"
-  exit 1
-}
-
-expect 0 "" new setup.txt 0.game
-expect 0 "ana-1.txt: accepted for Ana
+expect_club 0 "" new setup.txt 0.game
+expect_club 0 "ana-1.txt: accepted for Ana
 beto-1.txt: accepted for Beto
 Caridad is missing, so earlier orders stand
 Turn 1 is played." play 0.game 1.game ana-1.txt beto-1.txt
@@ -29,7 +19,7 @@ sed 's/buy 15/buy 16/' ana-1.txt > ana-other.txt
 sed '/^player/a\
 revision 2' beto-1.txt > beto-again.txt
 head -n 6 ana-1.txt > half.txt
-expect 1 "ana-1.txt: set aside, as Ana has other orders with this revision
+expect_club 1 "ana-1.txt: set aside, as Ana has other orders with this revision
 ana-other.txt: set aside, as Ana has other orders with this revision
 beto-1.txt: replaced by a higher revision
 beto-again.txt: accepted for Beto
@@ -39,34 +29,34 @@ Caridad is missing, so earlier orders stand" \
   check 0.game ana-1.txt ana-other.txt beto-1.txt beto-again.txt half.txt
 
 # No save is written over, and none is made from a bad file.
-expect 1 "club: 1.game: File exists" play 0.game 1.game
+expect_club 1 "club: 1.game: File exists" play 0.game 1.game
 cmp 1.game shuffled.game
 head -c 500 1.game > cut.game
-expect 1 "club: cut.game: this saved game is damaged" play cut.game 2.game
-expect 1 "club: setup.txt: this isn't a saved game" play setup.txt 2.game
-expect 1 "club: lost.txt: No such file or directory" play 1.game 2.game lost.txt
-expect 1 "ana-1.txt: refused, line 2: expected \`seed NUMBER\`" new ana-1.txt 2.game
+expect_club 1 "club: cut.game: this saved game is damaged" play cut.game 2.game
+expect_club 1 "club: setup.txt: this isn't a saved game" play setup.txt 2.game
+expect_club 1 "club: lost.txt: No such file or directory" play 1.game 2.game lost.txt
+expect_club 1 "ana-1.txt: refused, line 2: expected \`seed NUMBER\`" new ana-1.txt 2.game
 [ ! -e 2.game ]
 
 # This is before-receipts.game with a later version's number, and the checksum to match.
 cp "$ROOT/tests/saves/version-23.game" newer.game
-expect 1 "club: newer.game: this game was saved by a newer program" report newer.game Ana
-expect 1 "club: newer.game: this game was saved by a newer program" play newer.game 2.game
+expect_club 1 "club: newer.game: this game was saved by a newer program" report newer.game Ana
+expect_club 1 "club: newer.game: this game was saved by a newer program" play newer.game 2.game
 [ ! -e 2.game ]
 
 # Damage is still damage, whichever program wrote the save.
 for game in 1.game newer.game; do
   head -c $(($(wc -c < $game) - 1)) $game > cut.game
-  expect 1 "club: cut.game: this saved game is damaged" report cut.game Ana
+  expect_club 1 "club: cut.game: this saved game is damaged" report cut.game Ana
   LC_ALL=C sed 's/Gibara/Fibara/' $game > changed.game
-  expect 1 "club: changed.game: this saved game is damaged" report changed.game Ana
+  expect_club 1 "club: changed.game: this saved game is damaged" report changed.game Ana
 done
-expect 1 "club: ana-1.txt: this isn't a saved game" report ana-1.txt Ana
+expect_club 1 "club: ana-1.txt: this isn't a saved game" report ana-1.txt Ana
 
-expect 1 "club: Eva: no player has this name" report 1.game Eva
+expect_club 1 "club: Eva: no player has this name" report 1.game Eva
 
 # A player is found whether her accent is stored with its letter or after it.
 sed 's/player Ana/player Inés/' setup.txt > accent.txt
 "$CLUB" new accent.txt accent.game
 "$CLUB" report accent.game Inés > ines.txt
-expect 0 "$(cat ines.txt)" report accent.game "$(printf 'Ine\314\201s')"
+expect_club 0 "$(cat ines.txt)" report accent.game "$(printf 'Ine\314\201s')"

@@ -1,6 +1,7 @@
 #!/bin/sh
-# Plays games far larger than a club's. It runs in an empty folder, with CLUB set.
+# Plays games far larger than a club's.
 set -eu
+. "$ROOT/hosts/c/helpers.sh"
 
 # 100 players with 4 boats each, on 40 ports with 8 goods, all trading for five turns.
 awk 'BEGIN {
@@ -32,11 +33,7 @@ for turn in 2 3 4 5; do "$CLUB" play $((turn - 1)).game $turn.game > /dev/null; 
 
 # The same 400 boats in one fleet, so that each can carry the accounts of all the others.
 awk '!/^player/ || !seen++' setup.txt > fleet.txt
-{
-  printf 'game Big\nturn 1\nplayer J0\n'
-  cat orders-* | grep -Ev '^(game|turn|player|end)'
-  echo end
-} > fleet-orders.txt
+order_file Big 1 J0 "$(cat orders-* | grep -Ev '^(game|turn|player|end)')" > fleet-orders.txt
 "$CLUB" new fleet.txt fleet-0.game
 "$CLUB" play fleet-0.game fleet-1.game fleet-orders.txt > /dev/null
 "$CLUB" report fleet-1.game J0 > report.txt
@@ -56,7 +53,7 @@ player Ana home Mint
 boat Paloma hold 1000000 coins 1000000
 end
 END
-printf 'game Rich\nturn 1\nplayer Ana\nvoyage Paloma\ncall Mine\nbuy all gold at 0\ncall Mint\nsell all gold at 1000000\nend' > ana.txt
+order_file Rich 1 Ana 'voyage Paloma\ncall Mine\nbuy all gold at 0\ncall Mint\nsell all gold at 1000000' > ana.txt
 "$CLUB" new rich.txt rich-0.game
 "$CLUB" play rich-0.game rich-1.game ana.txt > /dev/null
 "$CLUB" report rich-1.game Ana > report.txt
@@ -65,11 +62,7 @@ grep -q 'sell all gold at 1000000: sold 1000000 for 1000000000000, none left abo
 
 # A voyage of 100,000 calls, each a million leagues from the last.
 sed 's/league 999999/league 0/' rich.txt > far.txt
-awk 'BEGIN {
-  print "game Rich\nturn 1\nplayer Ana\nvoyage Paloma"
-  for (i = 0; i < 50000; i++) print "call Mine\ncall Mint"
-  print "end"
-}' > ana.txt
+order_file Rich 1 Ana "voyage Paloma\n$(yes 'call Mine\ncall Mint' | head -n 50000)" > ana.txt
 "$CLUB" new far.txt far-0.game
 "$CLUB" play far-0.game far-1.game ana.txt > /dev/null
 "$CLUB" report far-1.game Ana > report.txt

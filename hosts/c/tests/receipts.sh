@@ -1,36 +1,29 @@
 #!/bin/sh
-# Tests how the caller words what became of a player's orders. It runs in an empty folder, with CLUB
-# and ROOT set.
+# Tests how the caller words what became of a player's orders.
 set -eu
+. "$ROOT/hosts/c/helpers.sh"
 cp "$ROOT"/examples/norte/*.txt .
 
-# expect GAME PLAYER LINE, where the line is the report's second, and is empty if it's to say nothing
-expect() {
-  "$CLUB" report "$1" "$2" > report.txt
-  sed -n '2p; 3,${/Your orders/p;}' report.txt > drawn.txt
-  echo "$3" | diff - drawn.txt
-}
-
 "$CLUB" new setup.txt 0.game
-for player in Ana Beto Caridad; do expect 0.game $player ""; done
+for player in Ana Beto Caridad; do expect_receipt 0.game $player ""; done
 
 sed '/^player/a\
 revision 2' ana-1.txt > corrected.txt
 sed 's/Caibarién/Caibarien/' corrected.txt > misspelled.txt
 "$CLUB" play 0.game misspelled.game ana-1.txt beto-1.txt misspelled.txt > /dev/null
-expect misspelled.game Ana "Your orders for turn 1: revision 1 was accepted."
-expect misspelled.game Beto "Your orders for turn 1: revision 1 was accepted."
-expect misspelled.game Caridad "Your orders for turn 1: no file was accepted, so earlier orders stand."
+expect_receipt misspelled.game Ana "Your orders for turn 1: revision 1 was accepted."
+expect_receipt misspelled.game Beto "Your orders for turn 1: revision 1 was accepted."
+expect_receipt misspelled.game Caridad "Your orders for turn 1: no file was accepted, so earlier orders stand."
 
 "$CLUB" play 0.game corrected.game ana-1.txt beto-1.txt corrected.txt > /dev/null
-expect corrected.game Ana "Your orders for turn 1: revision 2 was accepted."
+expect_receipt corrected.game Ana "Your orders for turn 1: revision 2 was accepted."
 for player in Beto Caridad; do
   "$CLUB" report misspelled.game $player > before.txt
   "$CLUB" report corrected.game $player | diff before.txt -
 done
 
 "$CLUB" play corrected.game 2.game > /dev/null
-expect 2.game Ana "Your orders for turn 2: no file was accepted, so earlier orders stand."
+expect_receipt 2.game Ana "Your orders for turn 2: no file was accepted, so earlier orders stand."
 
 # An editor's backup has other orders, with the same revision.
 sed 's/at 14/at 12/' ana-1.txt > backup.txt
@@ -38,12 +31,12 @@ for files in "ana-1.txt backup.txt" "backup.txt ana-1.txt" "ana-1.txt backup.txt
   "backup.txt backup.txt ana-1.txt"; do
   rm -f 1.game
   "$CLUB" play 0.game 1.game $files > /dev/null
-  expect 1.game Ana \
+  expect_receipt 1.game Ana \
     "Your orders for turn 1: different orders shared revision 1, so all were set aside, and earlier orders stand."
 done
 
 # The program that kept no receipts saved this after a turn with Ana's file and Beto's.
 older="$ROOT/tests/saves/before-receipts.game"
-for player in Ana Beto Caridad; do expect "$older" $player ""; done
+for player in Ana Beto Caridad; do expect_receipt "$older" $player ""; done
 "$CLUB" play "$older" later.game > /dev/null
-expect later.game Ana "Your orders for turn 2: no file was accepted, so earlier orders stand."
+expect_receipt later.game Ana "Your orders for turn 2: no file was accepted, so earlier orders stand."

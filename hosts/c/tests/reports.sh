@@ -1,6 +1,7 @@
 #!/bin/sh
-# Tests what the caller draws. It runs in an empty folder, with CLUB and ROOT set.
+# Tests what the caller draws.
 set -eu
+. "$ROOT/hosts/c/helpers.sh"
 cp "$ROOT"/examples/norte/*.txt .
 
 "$CLUB" new setup.txt 0.game
@@ -15,14 +16,10 @@ diff report-ana-1.txt ana.txt
 diff idle.txt busy.txt
 
 # The orders in a report can be handed in as they are, and then do no more than a file with none.
-{
-  printf 'game Norte\nturn 2\nplayer Ana\n'
-  sed '1,/^ORDERS/d' ana.txt
-  echo end
-} > again.txt
+order_file Norte 2 Ana "$(sed '1,/^ORDERS/d' ana.txt)" > again.txt
 "$CLUB" check 1.game again.txt > /dev/null
 "$CLUB" play 1.game 2.game again.txt > /dev/null
-printf 'game Norte\nturn 2\nplayer Ana\nend\n' > none.txt
+order_file Norte 2 Ana > none.txt
 "$CLUB" play 1.game unchanged.game none.txt > /dev/null
 cmp 2.game unchanged.game
 
