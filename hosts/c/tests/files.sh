@@ -60,3 +60,12 @@ sed 's/player Ana/player Inés/' setup.txt > accent.txt
 "$CLUB" new accent.txt accent.game
 "$CLUB" report accent.game Inés > ines.txt
 expect_club 0 "$(cat ines.txt)" report accent.game "$(printf 'Ine\314\201s')"
+
+# With too few arguments, the usage goes to standard error.
+for arguments in "" "report 0.game"; do
+  status=0
+  "$CLUB" $arguments > printed.txt 2> errors.txt || status=$?
+  [ $status = 2 ]
+  [ ! -s printed.txt ]
+  grep -q '^usage: club new SETUP GAME' errors.txt
+done

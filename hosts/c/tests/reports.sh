@@ -28,3 +28,21 @@ sed 's/league 11/league 1000000/' setup.txt > far.txt
 "$CLUB" new far.txt far.game
 "$CLUB" report far.game Ana > far-report.txt
 [ "$(grep -c '~' far-report.txt)" = 11 ]
+
+# Three empty leagues still have a row each, and four don't.
+for league in 12 13; do
+  sed "s/league 11/league $league/" setup.txt > $league.txt
+  "$CLUB" new $league.txt $league.game
+done
+expect_in_report 12.game Ana '/Gibara/,/Baracoa/p' <<END
+    8  Gibara      O ~
+    9              | ~
+   10              | ~
+   11              | ~
+   12  Baracoa     O ~
+END
+expect_in_report 13.game Ana '/Gibara/,/Baracoa/p' <<END
+    8  Gibara      O ~
+                   : ~
+   13  Baracoa     O ~
+END
