@@ -1,14 +1,10 @@
-import ./src/samples { coast }
-
-fn file(player: Str, turn: Int, rest: Str) -> List<u8> {
-  concat(["game Norte\nturn {turn}\nplayer {player}\n{rest}\nend\n"])
-}
+import ./src/samples { coast, coast_file }
 
 const buy_sugar = "call Matanzas\nbuy all sugar at 4"
 
 test "a turn is played from its files, and reported" {
   var game = Game.new(coast)
-  expect game.play([file("Ana", 1, "voyage Paloma\n{buy_sugar}")]) == [:accepted(0)]
+  expect game.play([coast_file(1, "Ana", "voyage Paloma\n{buy_sugar}")]) == [:accepted(0)]
   expect game.turn() == 2
 
   told = game.report(0) else panic("Ana is player 0")
@@ -19,7 +15,7 @@ test "a turn is played from its files, and reported" {
 test "last week's file is refused, and its player is missing" {
   var game = Game.new(coast), without = Game.new(coast)
   _ = game.play([])
-  expect game.play([file("Ana", 1, "voyage Paloma\n{buy_sugar}")]) is [:refused(mistake)]
+  expect game.play([coast_file(1, "Ana", "voyage Paloma\n{buy_sugar}")]) is [:refused(mistake)]
     and describe(mistake) == "line 2: the turn being played is 2"
 
   for _ in 0..2 { _ = without.play([]) }
@@ -28,7 +24,7 @@ test "last week's file is refused, and its player is missing" {
 
 test "a file with a mistake near its end isn't half obeyed" {
   var game = Game.new(coast), without = Game.new(coast)
-  _ = game.play([file("Ana", 1, "voyage Paloma\n{buy_sugar}\nvoyage Gaviota\ncall Moa")])
+  _ = game.play([coast_file(1, "Ana", "voyage Paloma\n{buy_sugar}\nvoyage Gaviota\ncall Moa")])
   _ = without.play([])
   expect game == without
 }
@@ -36,7 +32,7 @@ test "a file with a mistake near its end isn't half obeyed" {
 test "the same orders typed again, with the boats the other way round, are no conflict" {
   paloma = "voyage Paloma\n{buy_sugar}"
   gaviota = "standing Gaviota\ncall Baracoa"
-  files = [file("Ana", 1, "{paloma}\n{gaviota}"), file("Ana", 1, "{gaviota}\n{paloma}")]
+  files = [coast_file(1, "Ana", "{paloma}\n{gaviota}"), coast_file(1, "Ana", "{gaviota}\n{paloma}")]
 
   var game = Game.new(coast), expected = Game.new(coast)
   expect game.play(files) == [:accepted(0), :accepted(0)]
@@ -47,7 +43,7 @@ test "the same orders typed again, with the boats the other way round, are no co
 // Both look like "Tiburón". In the second, the accent is a character of its own.
 test "a name is the same whether its accent is stored with its letter or after it" {
   var game = Game.new(coast)
-  expect game.play([file("Beto", 1, "voyage Tiburo\u{301}n\ncall Habana")]) == [:accepted(1)]
+  expect game.play([coast_file(1, "Beto", "voyage Tiburo\u{301}n\ncall Habana")]) == [:accepted(1)]
   expect Game.new(coast.replace("Paloma", "Tiburo\u{301}n")) fails Mistake {
     line: 14,
     problem: :repeated(_),
@@ -56,11 +52,11 @@ test "a name is the same whether its accent is stored with its letter or after i
 
 test "every order of arrival gives the same game" {
   files = [
-    file("Ana", 1, "voyage Paloma\ncall Baracoa"),
-    file("Ana", 1, "revision 2\nvoyage Paloma\n{buy_sugar}\nvoyage Gaviota\n{buy_sugar}"),
-    file("Beto", 1, "voyage Tiburón\n{buy_sugar}"),
-    file("Beto", 1, "voyage Tiburón\ncall Habana"),
-    file("Eva", 1, ""),
+    coast_file(1, "Ana", "voyage Paloma\ncall Baracoa"),
+    coast_file(1, "Ana", "revision 2\nvoyage Paloma\n{buy_sugar}\nvoyage Gaviota\n{buy_sugar}"),
+    coast_file(1, "Beto", "voyage Tiburón\n{buy_sugar}"),
+    coast_file(1, "Beto", "voyage Tiburón\ncall Habana"),
+    coast_file(1, "Eva"),
   ]
 
   var left = copy files[..], shuffled = List<List<u8>>()

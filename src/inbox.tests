@@ -1,9 +1,9 @@
-import ./samples { coast }
+import ./samples { coast, coast_file }
 import ./setup { read_setup }
 
 // An order file for turn 1 that sends Paloma to a port.
 fn from_ana(revision: Int, port: Str) -> List<u8> {
-  concat(["game Norte\nturn 1\nplayer Ana\nrevision {revision}\nvoyage Paloma\ncall {port}\nend"])
+  coast_file(1, "Ana", "revision {revision}\nvoyage Paloma\ncall {port}")
 }
 
 fn verdicts(files: [List<u8>]) -> List<Verdict> { judge(files, read_setup(coast).chart, 1) }
@@ -45,7 +45,7 @@ test "a higher revision settles a conflict" {
 }
 
 test "a refused file, or another player's, takes nothing from a good one" {
-  beto = concat(["game Norte\nturn 1\nplayer Beto\nrevision 5\nend"])
+  beto = coast_file(1, "Beto", "revision 5")
   files = [from_ana(2, "Moa"), from_ana(1, "Matanzas"), beto]
   mistake = Mistake { line: 6, problem: :unknown_name("Moa") }
   expect destination(files) == 1

@@ -1,9 +1,10 @@
-import ./lines { Problem }
-import ./samples { coast }
+import ./helpers { mistake_in }
+import ./samples { coast, coast_file }
 import ./setup { read_setup }
 
+// This is typed out in full, since the tests below count its lines.
 const sample = """
-  game Norte
+  game Isla
   turn 3
   player Ana
   revision 2
@@ -16,7 +17,8 @@ const sample = """
   end
   """
 
-fn read_on_turn_3(file: [u8]) -> Orders { read_orders(file, read_setup(coast).chart, 3) }
+// Reads an order file for turn 3.
+fn read_file(file: [u8]) -> Orders { read_orders(file, read_setup(coast).chart, 3) }
 
 test "an order file gives each boat's routes" {
   trades: List<Trade> = [
@@ -24,7 +26,7 @@ test "an order file gives each boat's routes" {
     Trade { side: :buy, good: 1, crates: 5, limit: 12 },
   ]
 
-  expect read_on_turn_3(sample) == Orders {
+  expect read_file(sample) == Orders {
     player: 0,
     revision: 2,
     routes: [
@@ -35,44 +37,36 @@ test "an order file gives each boat's routes" {
 }
 
 test "a file needs no routes, and is revision 1 unless it says otherwise" {
-  expect read_on_turn_3("game Norte\nturn 3\nplayer Beto\nend")
-    == Orders { player: 1, revision: 1, routes: [] }
+  expect read_file(coast_file(3, "Beto")) == Orders { player: 1, revision: 1, routes: [] }
 }
 
 test "a revision can be as large as an Int" {
   file = sample.replace("revision 2", "revision {Int.max_value()}")
-  expect read_on_turn_3(file).revision == Int.max_value()
+  expect read_file(file).revision == Int.max_value()
 }
 
 test "a file that's cut off anywhere is refused" {
-  expect read_on_turn_3(sample.bytes[..each(0..sample.size)]) fails Mistake { .. }
-}
-
-// The mistake in the sample, once some of its text is replaced.
-fn mistake_with(right: Str, wrong: Str) -> (Int, Problem)? {
-  _ = read_on_turn_3(sample.replace(right, wrong)) catch mistake {
-    return (mistake.line, mistake.problem)
-  }
-
-  none
+  expect read_file(sample.bytes[..each(0..sample.size)]) fails Mistake { .. }
 }
 
 test "a file is for one game, one turn and one player's boats" {
-  expect mistake_with("Norte", "Sur") == (1, :wrong_game("Norte"))
-  expect mistake_with("turn 3", "turn 2") == (2, :wrong_turn(3))
-  expect mistake_with("Ana", "Eva") == (3, :unknown_name("Eva"))
-  expect mistake_with("Gaviota", "Tiburón") == (10, :not_your_boat("Tiburón"))
+  expect mistake_in(sample.replace("Isla", "Sur"), read_file) == (1, :wrong_game("Isla"))
+  expect mistake_in(sample.replace("turn 3", "turn 2"), read_file) == (2, :wrong_turn(3))
+  expect mistake_in(sample.replace("Ana", "Eva"), read_file) == (3, :unknown_name("Eva"))
+  expect mistake_in(sample.replace("Gaviota", "Tiburón"), read_file)
+    == (10, :not_your_boat("Tiburón"))
 }
 
 test "a route's mistakes are refused with their lines" {
-  expect mistake_with("revision 2", "revision 0") == (4, :bad_number("0"))
-  expect mistake_with("voyage Paloma", "") is some((6, :expected(_)))
-  expect mistake_with("call Baracoa", "") is some((7, :expected(_)))
-  expect mistake_with("Baracoa", "Moa") == (6, :unknown_name("Moa"))
-  expect mistake_with("buy 5", "steal 5") is some((8, :expected(_)))
-  expect mistake_with("buy 5", "buy -5") == (8, :bad_number("-5"))
-  expect mistake_with("coffee", "rum") == (8, :unknown_name("rum"))
-  expect mistake_with("coffee", "sugar") == (8, :repeated("sugar"))
-  expect mistake_with("standing Gaviota", "voyage Paloma") == (10, :repeated("voyage Paloma"))
-  expect mistake_with("standing Gaviota", "standing Paloma") is none
+  expect mistake_in(sample.replace("revision 2", "revision 0"), read_file) == (4, :bad_number("0"))
+  expect mistake_in(sample.replace("voyage Paloma", ""), read_file) is some((6, :expected(_)))
+  expect mistake_in(sample.replace("call Baracoa", ""), read_file) is some((7, :expected(_)))
+  expect mistake_in(sample.replace("Baracoa", "Moa"), read_file) == (6, :unknown_name("Moa"))
+  expect mistake_in(sample.replace("buy 5", "steal 5"), read_file) is some((8, :expected(_)))
+  expect mistake_in(sample.replace("buy 5", "buy -5"), read_file) == (8, :bad_number("-5"))
+  expect mistake_in(sample.replace("coffee", "rum"), read_file) == (8, :unknown_name("rum"))
+  expect mistake_in(sample.replace("coffee", "sugar"), read_file) == (8, :repeated("sugar"))
+  expect mistake_in(sample.replace("standing Gaviota", "voyage Paloma"), read_file)
+    == (10, :repeated("voyage Paloma"))
+  expect mistake_in(sample.replace("standing Gaviota", "standing Paloma"), read_file) is none
 }

@@ -1,6 +1,6 @@
 import ./inbox { settle }
 import ./orders { Call }
-import ./samples { coast }
+import ./samples { coast, coast_file }
 import ./setup { read_setup }
 
 const ana = 0
@@ -9,7 +9,7 @@ const beto = 1
 // The game after some turns, in the first of which Ana sent Paloma to Baracoa and back.
 fn after(turns: Size, setup: Str = coast) -> World {
   var game = World.new(read_setup(setup))
-  file = concat(["game Norte\nturn 1\nplayer Ana\nvoyage Paloma\ncall Baracoa\nend"])
+  file = coast_file(1, "Ana", "voyage Paloma\ncall Baracoa")
   for _ in 0..turns {
     game.play_turn(settle([file], game.chart, game.turn()).orders)
   }

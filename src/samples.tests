@@ -1,9 +1,11 @@
-// A small game that several modules' tests share. Its markets only change by trade.
+// Isla, a small game that several modules' tests share. Its markets only change by trade.
 //
 //   league 0: Habana (Ana)     league 2: Matanzas     league 9: Baracoa (Beto)
 
+import ./helpers { order_file }
+
 pub const coast = """
-  game Norte
+  game Isla
   seed 7
   goods sugar coffee
   port Habana league 0 berths 2
@@ -19,3 +21,8 @@ pub const coast = """
     boat Tiburón hold 20 coins 200
   end
   """
+
+// An order file for this game.
+pub fn coast_file(turn: Int, player: Str, body: Str = "") -> List<u8> {
+  order_file("Isla", turn, player, body)
+}

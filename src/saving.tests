@@ -2,14 +2,14 @@ import ./account { Account, Taking, Visit, days_waited_in }
 import ./inbox { settle }
 import ./market { Hold, Outcome, Trade }
 import ./news { BoatNews, MarketNews }
-import ./samples { coast }
+import ./samples { coast, coast_file }
 import ./setup { read_setup }
 
 // A game with a boat at sea, orders at home and news aboard.
 fn under_way() -> World {
   var world = World.new(read_setup(coast))
   routes = "voyage Paloma\ncall Baracoa\nbuy 3 coffee at 20\nstanding Paloma\ncall Matanzas"
-  file = concat(["game Norte\nturn 1\nplayer Ana\n{routes}\nend"])
+  file = coast_file(1, "Ana", routes)
   world.play_turn(settle([file], world.chart, 1).orders)
   world
 }
@@ -82,7 +82,7 @@ test "an account that doesn't fit the chart or its boat is refused, even with a 
   // Paloma has made a call at Matanzas that isn't home yet, and is on her way to Baracoa.
   var world = World.new(read_setup(coast))
   routes = "voyage Paloma\ncall Matanzas\nbuy 1 sugar at 9\ncall Baracoa"
-  file = concat(["game Norte\nturn 1\nplayer Ana\n{routes}\nend"])
+  file = coast_file(1, "Ana", routes)
   world.play_turn(settle([file], world.chart, 1).orders)
   expect load(save(world)) == world
 

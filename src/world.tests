@@ -1,11 +1,11 @@
 import ./orders { read_orders }
-import ./samples { coast }
+import ./samples { coast, coast_file }
 import ./setup { read_setup }
 
 fn start(setup: Str = coast) -> World { World.new(read_setup(setup)) }
 
 fn World.orders_from(self, player: Str, routes: Str) -> Orders {
-  read_orders("game Norte\nturn {@turn()}\nplayer {player}\n{routes}\nend", @chart, @turn())
+  read_orders(coast_file(@turn(), player, routes), @chart, @turn())
 }
 
 // Leaves Ana's orders at home, for a test that goes a day at a time.

@@ -5,6 +5,7 @@ import ./costa {
   started, sugar,
 }
 import /src/account { BoatAccount, CallsLeft, Entry, Taking, Visit }
+import /src/helpers { buy, sell }
 import /src/market { Outcome, Reason, Trade, max_amount }
 import /src/news { BoatNews, News }
 import /src/orders { Call, Kind }
@@ -16,12 +17,6 @@ const all = max_amount
 fn accounts(game: Game, player: Size = ana) -> List<BoatAccount> { report(game, player).accounts }
 
 fn days(account: BoatAccount) -> List<Size> { account.entries.map(entry => entry.day) }
-
-fn buy(crates: Size, good: Size, limit: Size) -> Trade { Trade { side: :buy, good, crates, limit } }
-
-fn sell(crates: Size, good: Size, limit: Size) -> Trade {
-  Trade { side: :sell, good, crates, limit }
-}
 
 fn did(ordered: Trade, crates: Size, coins: Size, stopped: Reason?) -> Outcome {
   Outcome { ordered, crates, coins, stopped }

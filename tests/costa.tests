@@ -1,5 +1,6 @@
 // A small game that the tests of reports share, played through the library's exports.
 
+import /src/helpers { order_file }
 import /src/report { Report }
 import /turns { Game }
 
@@ -19,10 +20,7 @@ pub const sardina = 2
 // The game after its first turn, with these routes for Ana and for Beto.
 pub fn started(anas: Str, betos: Str = "", setup: Str = costa) -> Game {
   var game = Game.new(setup)
-  files = [("Ana", anas), ("Beto", betos)].map(((player, routes)) => {
-    concat(["game Costa\nturn 1\nplayer {player}\n{routes}\nend"])
-  })
-
+  files = [order_file("Costa", 1, "Ana", anas), order_file("Costa", 1, "Beto", betos)]
   expect game.play(files) == [:accepted(ana), :accepted(beto)]
   game
 }

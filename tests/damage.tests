@@ -1,7 +1,7 @@
 // Shows what damage to an order file is caught, and what isn't. README.md gives these figures. A
 // file has no checksum, since players type it.
 
-import /src/chart { Chart }
+import /src/helpers { mistake_in }
 import /src/inbox { Verdict }
 import /src/lines { Mistake }
 import /src/orders { read_orders }
@@ -128,20 +128,15 @@ test "eight or more of any byte from 0x80 up are refused at their line, anywhere
     for from in 0..=file.size - 8 {
       var wiped = copy file
       wiped[from..min(from + 8 + more, file.size)].fill(filler)
-      mistake = Mistake { line: 1 + file[..from].count(byte => byte == '\n'), problem: :not_text }
-      expect mistake_in(wiped, is_setup, chart) == mistake
+      mistake = if is_setup {
+        mistake_in(wiped, read_setup)
+      } else {
+        mistake_in(wiped, orders => read_orders(orders, chart, 1))
+      }
+
+      expect mistake == (1 + file[..from].count(byte => byte == '\n'), :not_text)
     }
   }
-}
-
-fn mistake_in(file: [u8], is_setup: Bool, chart: Chart) -> Mistake? {
-  {
-    if is_setup { _ = read_setup(file) } else { _ = read_orders(file, chart, 1) }
-  } catch mistake {
-    return mistake
-  }
-
-  none
 }
 
 // These are letters and signs in Latin-1.

@@ -1,6 +1,7 @@
 // When a player is told that each boat is due home, through the library's exports.
 
 import ./costa { ana, beto, costa, gaviota, later, paloma, report, sardina, started }
+import /src/helpers { order_file }
 import /src/report as reports { Due, Homecoming }
 import /turns { Game }
 
@@ -36,7 +37,7 @@ test "a call at home on the way isn't coming home, and waiting orders add nothin
   var game = started("voyage Paloma\ncall Matanzas\ncall Habana\ncall Gibara")
   expect due(game) == on(19, 3)
 
-  file = concat(["game Costa\nturn 2\nplayer Ana\nvoyage Paloma\ncall Matanzas\nend"])
+  file = order_file("Costa", 2, "Ana", "voyage Paloma\ncall Matanzas")
   expect game.play([file]) == [:accepted(ana)]
   expect due(game) == on(19, 3) and due(later(game)) == on(24, 4)
 }

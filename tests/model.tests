@@ -3,6 +3,7 @@
 
 import random
 import /src/account { BoatAccount, CallsLeft, Entry, Event, Taking, Visit }
+import /src/helpers { order_file }
 import /src/inbox { Receipt, Verdict }
 import /src/market { Outcome, Reason, Trade }
 import /src/news { BoatNews, Fact, MarketNews, News, Quote }
@@ -32,7 +33,7 @@ data Stop { port: Int, deals: List<Deal> }
 data Route { is_voyage: Bool, boat: Int, stops: List<Stop>, text: Text }
 
 // An order file. `is_sound` is false if its text has a mistake.
-data File { player: Int, revision: Int, routes: Set<Route>, is_sound: Bool, text: Text }
+data File { player: Int, revision: Int, routes: Set<Route>, is_sound: Bool, text: List<u8> }
 
 // An entry with its place in its boat's account, and the calls that the boat then had left.
 data Page { boat: Int, number: Int, entry: Entry, left: List<Call> }
@@ -491,18 +492,18 @@ fn typed(
   revision: Int,
   routes: Set<Route>,
 ) -> File {
-  var text: Text = "game G\nturn {turn}\nplayer J{player}\n"
-  if revision > 1 or rng.chance(0.5) { text += "revision {revision}\n" }
-  for route in rng.sample(routes.keys(), routes.size) { text += route.text }
+  var body: Text = ""
+  if revision > 1 or rng.chance(0.5) { body += "revision {revision}\n" }
+  for route in rng.sample(routes.keys(), routes.size) { body += route.text }
 
-  text += "end"
+  var text = order_file("G", turn, "J{player}", body.trim_end())
   is_sound = rng.chance(0.8)
   if not is_sound { text = spoiled(edit rng, text, model, player) }
   File { player, revision, routes, is_sound, text }
 }
 
 // Cuts a file short, or gives it a mistake at its start or at its end.
-fn spoiled(edit rng: random.Rng, text: Str, model: Model, player: Int) -> Text {
+fn spoiled(edit rng: random.Rng, text: [u8], model: Model, player: Int) -> List<u8> {
   // If there's no rival's boat, this names one that doesn't exist.
   rival = model.boats.find_where(boat => boat.owner != player) else model.boats.size
   match rng.below(5) {
@@ -528,7 +529,9 @@ fn random_files(edit rng: random.Rng, model: Model, turn: Int) -> List<File> {
         files.push(typed(edit rng, model, turn, player, revision, routes))
       }
 
-      if rng.chance(0.2) { files.push(File { ..file, text: "# A copy\n{file.text}" }) }
+      if rng.chance(0.2) {
+        files.push(File { ..file, text: concat(["# A copy\n", file.text]) })
+      }
     }
   }
 
@@ -560,7 +563,7 @@ test "every verdict and report agrees with the model's, through saving and loadi
 
     if turn == 6 { break }
     files = random_files(edit rng, model, turn)
-    contents = files.map(file => copy file.text.bytes)
+    contents = files.map(file => file.text)
     foretold = game.check(contents)
     expect game.play(contents) == foretold
     expect foretold.map(verdict => if verdict is :refused(_) { none } else { some(verdict) })
@@ -607,7 +610,7 @@ test "over a player's reports, each account adds up, with nothing repeated or mi
   var game = Game.new(setup)
   var tallies = start.boats.map(boat => Tally { day: 0, coins: boat.coins, cargo: boat.cargo })
   for turn in 1..=12 {
-    _ = game.play(random_files(edit rng, start, turn).map(file => copy file.text.bytes))
+    _ = game.play(random_files(edit rng, start, turn).map(file => file.text))
     for player in 0..start.homes.size {
       report = game.report(player) else panic("the player is in the setup")
       for account in report.accounts {
@@ -646,7 +649,7 @@ test "no boat is home before it's due, and one that never waits is home just the
   var game = Game.new(setup), reports = List<Report>()
   for turn in 1..=8 {
     files = random_files(edit rng, model, turn)
-    _ = game.play(files.map(file => copy file.text.bytes))
+    _ = game.play(files.map(file => file.text))
     model.play_turn(files)
     for player in 0..model.homes.size {
       reports.push(game.report(player) else panic("the player is in the setup"))

@@ -1,13 +1,14 @@
 // Unicode can store an accented letter as one character, or as the letter and then its accent.
 // Nobody can see which, so it mustn't matter for any kind of name.
 
+import /src/helpers { order_file }
 import /src/lines { Mistake }
 import /turns { Game }
 
 // Fills in each ? of a text with an ó, stored either way.
-fn with_accents(text: Str) -> List<u8> {
+fn with_accents(text: [u8]) -> List<u8> {
   var file = List<u8>()
-  for byte in text.bytes {
+  for byte in text {
     if byte == '?' { file.extend(each("\u{f3}", "o\u{301}")) } else { file.push(byte) }
   }
 
@@ -25,15 +26,7 @@ const setup = """
   end
   """
 
-const orders = """
-  game Cicl?n
-  turn 1
-  player Ram?n
-  voyage Tibur?n
-    call Gir?n
-      buy 3 lim?n at 1
-  end
-  """
+const orders = order_file("Cicl?n", 1, "Ram?n", "voyage Tibur?n\ncall Gir?n\nbuy 3 lim?n at 1")
 
 test "orders are obeyed however they and the setup store their accents" {
   var game = Game.new(with_accents(setup))
@@ -64,6 +57,6 @@ test "a name can't be given twice by storing its accent the other way" {
 test "capitals, and which accent a letter has, still tell names apart" {
   game = Game.new(setup.replace("?", "ó"))
   wrong = each("Tiburon", "Tiburòn", "tiburón")
-  file = concat([orders.replace("Tibur?n", wrong).replace("?", "ó")])
+  file = orders.replace("Tibur?n", wrong).replace("?", "ó")
   expect game.check([file]) == [:refused(Mistake { line: 4, problem: :unknown_name(wrong) })]
 }
