@@ -4,6 +4,7 @@ import ./market { Hold, Outcome, Trade }
 import ./news { BoatNews, MarketNews }
 import ./samples { coast, coast_file }
 import ./setup { read_setup }
+import /tests/saves/saves { before_accounts_long, before_due_days }
 
 // A game with a boat at sea, orders at home and news aboard.
 fn under_way() -> World {
@@ -126,20 +127,13 @@ test "news that outran the boats is refused, even with a good checksum" {
   }
 }
 
-// Paloma made her call at Gibara on day 7, and has three more to make.
-const before_accounts: [u8] = embed "../tests/saves/before-accounts-long.game"
-
 test "a game that was saved before boats kept accounts opens them empty" {
-  world = load(before_accounts)
+  world = load(before_accounts_long)
   calls_left = world.courses[0].calls
   expect world.day == 7 and calls_left.map(call => call.port) == [1, 0, 2]
   expect world.accounts == [Account { calls_left, due_day: 28 }, Account {}, Account {}]
   expect load(save(world)) == world
 }
-
-// The program that kept no due days saved this after two turns. Each boat has six calls at Gibara,
-// which has one berth, and Ana's two called at Habana first.
-const before_due_days: [u8] = embed "../tests/saves/before-due-days.game"
 
 test "a game that was saved without due days gets those that home could have counted" {
   world = load(before_due_days)

@@ -4,6 +4,7 @@ import ./costa {
   ana, beto, coffee, costa, gaviota, gibara, habana, later, matanzas, paloma, report, sardina,
   started, sugar,
 }
+import ./saves/saves { before_accounts, before_accounts_long }
 import /src/account { BoatAccount, CallsLeft, Entry, Taking, Visit }
 import /src/helpers { buy, sell }
 import /src/market { Outcome, Reason, Trade, max_amount }
@@ -152,12 +153,9 @@ test "standing orders are entered each time they're taken, and the save doesn't 
   expect later(game, 199).save().size < 2 * later(game, 9).save().size
 }
 
-// The program that kept no accounts saved these after one turn. The first is of `far_voyage`.
-const older_save: [u8] = embed "saves/before-accounts.game"
-const older_long_save: [u8] = embed "saves/before-accounts-long.game"
-
 test "an older save plays on, with accounts that begin on that day" {
-  game = Game.load(older_save)
+  // Paloma is on `far_voyage`.
+  game = Game.load(before_accounts)
   expect accounts(game) == [nothing(paloma), nothing(gaviota)]
   expect accounts(later(game)) == [told(paloma, [far_coffee], 8), nothing(gaviota)]
   expect Report { ..report(later(game), ana), accounts: [] }
@@ -166,7 +164,7 @@ test "an older save plays on, with accounts that begin on that day" {
 
 test "an older save's boat tells the calls that it has left, though it never told of taking them" {
   calls: List<Call> = [Call { port: habana }, Call { port: gibara, trades: [sell(1, sugar, 3)] }]
-  expect accounts(later(Game.load(older_long_save)))[paloma]
+  expect accounts(later(Game.load(before_accounts_long)))[paloma]
     == told(paloma, [Entry { ..far_sugar, day: 12 }], 12, calls)
 }
 

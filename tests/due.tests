@@ -1,6 +1,7 @@
 // When a player is told that each boat is due home, through the library's exports.
 
 import ./costa { ana, beto, costa, gaviota, later, paloma, report, sardina, started }
+import ./saves/saves { before_accounts_long, before_due_days }
 import /src/helpers { order_file }
 import /src/report as reports { Due, Homecoming }
 import /turns { Game }
@@ -103,9 +104,6 @@ test "a boat that's late, but lies at home waiting for a berth, isn't overdue" {
   expect told.all(shown => shown.due is some(due) and due.day > 14 and due.missed is none)
 }
 
-// src/saving.tests describes it.
-const before_due_days: [u8] = embed "saves/before-due-days.game"
-
 test "a game that was saved without due days gives the reports that a newer one does" {
   calls = "call Gibara\n".repeat(6)
   routes = "voyage Paloma\ncall Habana\n{calls}voyage Gaviota\ncall Habana\n{calls}"
@@ -116,11 +114,8 @@ test "a game that was saved without due days gives the reports that a newer one 
   expect report(later(Game.load(before_due_days), turns), player) == expected
 }
 
-// Paloma called at Gibara on day 7, and has Matanzas, Habana and Gibara to go.
-const before_accounts: [u8] = embed "saves/before-accounts-long.game"
-
 test "a boat that was away before there were accounts has a due day once an entry comes home" {
-  game = Game.load(before_accounts)
+  game = Game.load(before_accounts_long)
   expect due(game) is none and due(game, gaviota) == on(7, 2)
   expect due(later(game)) == on(28, 5) and due(later(game, 2)) == on(28, 5)
 }

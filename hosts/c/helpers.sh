@@ -1,5 +1,5 @@
 # What the scripts in tests/ share. Each runs in an empty folder, with CLUB set to the built caller
-# and ROOT to the project's folder.
+# and ROOT to the project's folder. tests/saves/saves.tests, under ROOT, says what each old save holds.
 
 # order_file GAME TURN PLAYER [LINES] prints an order file. In LINES, \n starts a new line.
 order_file() { printf 'game %s\nturn %s\nplayer %s\n%b\nend\n' "$1" "$2" "$3" "${4-}"; }

@@ -38,7 +38,7 @@ expect_club 1 "club: lost.txt: No such file or directory" play 1.game 2.game los
 expect_club 1 "ana-1.txt: refused, line 2: expected \`seed NUMBER\`" new ana-1.txt 2.game
 [ ! -e 2.game ]
 
-# This is before-receipts.game with a later version's number, and the checksum to match.
+# A later program's save isn't called damaged.
 cp "$ROOT/tests/saves/version-23.game" newer.game
 expect_club 1 "club: newer.game: this game was saved by a newer program" report newer.game Ana
 expect_club 1 "club: newer.game: this game was saved by a newer program" play newer.game 2.game

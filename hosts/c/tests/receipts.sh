@@ -35,7 +35,7 @@ for files in "ana-1.txt backup.txt" "backup.txt ana-1.txt" "ana-1.txt backup.txt
     "Your orders for turn 1: different orders shared revision 1, so all were set aside, and earlier orders stand."
 done
 
-# The program that kept no receipts saved this after a turn with Ana's file and Beto's.
+# An older save has no receipts until a turn is played.
 older="$ROOT/tests/saves/before-receipts.game"
 for player in Ana Beto Caridad; do expect_receipt "$older" $player ""; done
 "$CLUB" play "$older" later.game > /dev/null
