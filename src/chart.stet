@@ -56,27 +56,29 @@ pub fn Chart.boats_of(self, player: Size) -> List<Size> {
   boats
 }
 
-pub fn Chart.home_league(self, player: Size) -> Size {
-  claim result == @league_of_home(player)
+// The league of a player's home port.
+pub fn Chart.player_home_league(self, player: Size) -> Size {
+  claim result == @spec_player_home_league(player)
 
   @ports[@players[player].home].league
 }
 
-// The league of a boat's home port.
-pub fn Chart.home_of(self, boat: Size) -> Size {
-  claim @is_home_of(boat, result)
+// The league of the home port of a boat's owner.
+pub fn Chart.boat_home_league(self, boat: Size) -> Size {
+  claim result == @spec_boat_home_league(boat)
 
-  @home_league(@boats[boat].owner)
+  @player_home_league(@boats[boat].owner)
 }
 
-pub spec fn Chart.is_home_of(self, boat: Int, league: Int) -> Bool {
-  @boats.get(boat) is some(listed) and @league_of_home(listed.owner) == league
-}
-
-// It's -1 for a player or a port that the chart lacks.
-pub spec fn Chart.league_of_home(self, player: Int) -> Int {
+// These two are only for claims. Where the two above would panic, on a player, a boat or a port
+// that the chart lacks, they give -1, which is no league.
+pub spec fn Chart.spec_player_home_league(self, player: Int) -> Int {
   listed = @players.get(player) else return -1
   @ports.get(listed.home)?.league else -1
+}
+
+pub spec fn Chart.spec_boat_home_league(self, boat: Int) -> Int {
+  if @boats.get(boat) is some(listed) { @spec_player_home_league(listed.owner) } else { -1 }
 }
 
 // No boat sails past the last port.

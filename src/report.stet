@@ -190,7 +190,7 @@ fn own_homecomings(world: World, player: Size) -> List<Homecoming> {
 // This isn't given the boat's course, which would tell of waits that home hasn't heard of.
 fn when_due(chart: Chart, boat: Size, today: Size, home: Logbook, account: Account) -> Due? {
   // A boat that lies at home has handed in all its entries, but may be waiting for a berth there.
-  league = chart.home_of(boat)
+  league = chart.boat_home_league(boat)
   if home.has_seen(boat, league, today) {
     days = Course { league, calls: account.calls_left }.days_to_home(chart, league)
     return due_on(Size(today + days))

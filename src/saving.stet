@@ -74,6 +74,11 @@ fn decode(saved: [u8]) -> World fails BadSave {
 
 // The caller indexes the chart with a report's numbers, so even a file with a good checksum mustn't
 // bring in one that's out of range.
+//
+// This and the checks below it repeat spec functions on purpose, some under the same names. A spec
+// function such as `World.fits_its_chart` states a rule and never runs, so `load` needs code that
+// tests it, and each check is proved to agree with its rule. Don't merge the two, or one slip would
+// change both.
 fn fits_its_chart(world: World) -> Bool {
   claim result == world.fits_its_chart()
 
@@ -159,6 +164,7 @@ fn is_in_step(account: Account, boat: Size, calls: [Call]) -> Bool {
   true
 }
 
+// This is the check that runs, and `Entry.tells_of` is the rule that it's proved to agree with.
 fn tells_of(entry: Entry, call: Call) -> Bool {
   claim result == entry.tells_of(call)
 
@@ -204,7 +210,7 @@ fn has_impossible_news(world: World) -> Bool {
   }
 
   for player, home in world.homes {
-    if not could_know(home, world.chart.home_league(player), world) { return true }
+    if not could_know(home, world.chart.player_home_league(player), world) { return true }
   }
 
   false

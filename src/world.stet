@@ -141,7 +141,7 @@ pub fn World.new(setup: Setup) -> World {
     day: 0,
     markets: setup.markets,
     instructions: List.filled(chart.boats.size, Instructions {}),
-    courses: chart.boats.map(boat => Course { league: chart.home_league(boat.owner) }),
+    courses: chart.boats.map(boat => Course { league: chart.player_home_league(boat.owner) }),
     holds: List.filled_by(chart.boats.size, boat => {
       Hold.new(chart.boats[boat].capacity, setup.purses[boat], chart.goods.size)
     }),
@@ -231,7 +231,7 @@ pub spec fn World.no_news_outran_the_boats(self) -> Bool {
       is_in_reach(@logbooks[boat], @courses[boat].league, @day, @chart)
     })
     and every player in 0..@homes.size {
-      is_in_reach(@homes[player], @chart.league_of_home(player), @day, @chart)
+      is_in_reach(@homes[player], @chart.spec_player_home_league(player), @day, @chart)
     }
 }
 
@@ -316,7 +316,13 @@ spec fn World.homes_heard_only_boats(self, earlier: [Logbook]) -> Bool {
   earlier.size == @homes.size and every player in 0..@homes.size {
     every subject: Subject {
       @homes[player].about(subject) == earlier[player].about(subject)
-        or was_told(@homes[player], subject, @chart.league_of_home(player), @logbooks, @leagues())
+        or was_told(
+          @homes[player],
+          subject,
+          @chart.spec_player_home_league(player),
+          @logbooks,
+          @leagues(),
+        )
     }
   }
 }
@@ -332,13 +338,13 @@ fn World.begin_day(edit self) {
   claim @day == old @day + 1
   claim @courses.size == old @courses.size and @instructions.size == old @instructions.size
   claim every boat in 0..@courses.size {
-    @chart.home_of(boat) returns _
+    @chart.boat_home_league(boat) returns _
       and boat < @instructions.size
       and @courses[boat].has_taken_orders(
         @instructions[boat],
         (old @courses)[boat],
         (old @instructions)[boat],
-        @chart.home_of(boat),
+        @chart.boat_home_league(boat),
       )
   }
 
@@ -347,7 +353,7 @@ fn World.begin_day(edit self) {
 
   @day += 1
   for boat, edit course in @courses {
-    home = @chart.home_of(boat)
+    home = @chart.boat_home_league(boat)
     kind = course.take_orders(edit @instructions[boat], home) else continue
     days = Size(course.days_to_home(@chart, home))
     @accounts[boat].note_orders(@day, Taking { kind, calls: course.calls }, days, @holds[boat])
@@ -387,7 +393,7 @@ fn World.sail_and_trade(edit self) {
 
       course = harbors[port].courses[place]
     } else {
-      course.sail(@chart, @chart.home_of(boat))
+      course.sail(@chart, @chart.boat_home_league(boat))
     }
   }
 }
@@ -444,7 +450,7 @@ fn World.carry_accounts(edit self, at_dawn: [Size]) {
     if account.away.is_empty() { continue }
 
     fleet = @chart.boats_of(@chart.boats[boat].owner)
-    account.travel(fleet, at_noon, at_night, @chart.home_of(boat))
+    account.travel(fleet, at_noon, at_night, @chart.boat_home_league(boat))
   }
 }
 
@@ -472,7 +478,8 @@ fn World.spend_night(edit self) {
   leagues = @leagues()
   spread(edit @logbooks, leagues, copy @logbooks, leagues)
 
-  home_leagues: List<Size> = List.filled_by(@homes.size, player => @chart.home_league(player))
+  home_leagues: List<Size> =
+    List.filled_by(@homes.size, player => @chart.player_home_league(player))
   spread(edit @homes, home_leagues, @logbooks, leagues)
 }
 

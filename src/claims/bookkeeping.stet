@@ -25,14 +25,14 @@ spec fn World.has_entered_orders(self, eve: World, boat: Int) -> Bool {
   before = eve.accounts.get(boat) else return false
   course = eve.courses.get(boat) else return account == before
   waiting = eve.instructions.get(boat) else return false
-  eve.chart.home_of(boat) returns _
-    and if course.kind_taken(waiting, eve.chart.home_of(boat)) is some(kind) {
+  eve.chart.boat_home_league(boat) returns _
+    and if course.kind_taken(waiting, eve.chart.boat_home_league(boat)) is some(kind) {
       account.arrived.last() is some(entry)
         and account.has_noted_orders(before, entry)
         and @is_state_in(entry, boat)
         and entry.event is :took(taking)
         and taking.kind == kind
-        and taking.calls == course.calls_with(waiting, eve.chart.home_of(boat))
+        and taking.calls == course.calls_with(waiting, eve.chart.boat_home_league(boat))
         and account.due_day is some(due)
         and due == eve.day + days_from(course.league, taking.calls, eve.chart, course.league)
     } else {
@@ -93,7 +93,7 @@ spec fn World.has_carried(self, written: Account, at_dawn: [Size], boat: Int) ->
       @chart.boats_of(listed.owner),
       @places_at_noon(at_dawn),
       @leagues(),
-      @chart.league_of_home(listed.owner),
+      @chart.spec_player_home_league(listed.owner),
     )
 }
 
@@ -101,7 +101,9 @@ spec fn World.has_carried(self, written: Account, at_dawn: [Size], boat: Int) ->
 // the entries of a boat that keeps coming home.
 pub proof fn homecoming_leaves_nothing_away(dusk: World, eve: World, boat: Size) {
   require dusk.is_day_after(eve), eve.fits_its_chart(), boat < eve.accounts.size
-  claim if dusk.chart.is_home_of(boat, dusk.league_of(boat)) { dusk.accounts[boat].away.is_empty() }
+  claim if dusk.league_of(boat) == dusk.chart.spec_boat_home_league(boat) {
+    dusk.accounts[boat].away.is_empty()
+  }
 
   day_keeps_fitting(dusk, eve)
   prove dusk.has_kept_accounts(eve.next_dawn(), eve)

@@ -100,10 +100,10 @@ spec fn World.is_morning_after(self, eve: World) -> Bool {
     and @holds == eve.holds
     and @courses.size == eve.courses.size
     and every boat, course in @courses {
-      eve.chart.home_of(boat) returns _
+      eve.chart.boat_home_league(boat) returns _
         and boat < eve.instructions.size
         and course.calls
-          == eve.courses[boat].calls_with(eve.instructions[boat], eve.chart.home_of(boat))
+          == eve.courses[boat].calls_with(eve.instructions[boat], eve.chart.boat_home_league(boat))
     }
 }
 

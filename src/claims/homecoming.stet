@@ -5,7 +5,7 @@ part of world
 // Whether this is the day that its owner is to be told, from what's at home.
 pub spec fn World.is_told_due(self, boat: Size, told: Size?) -> Bool {
   account = @accounts.get(boat) else return false
-  home = @home_league_of(boat)
+  home = @chart.spec_boat_home_league(boat)
   if @is_seen_at_home(boat) {
     return told is some(day) and day == @day + days_from(home, account.calls_left, @chart, home)
   }
@@ -36,16 +36,12 @@ pub spec fn World.is_seen_at_home(self, boat: Size) -> Bool {
     and home.about(:boat(boat)) is some(news)
     and news.day == @day
     and news.fact is :boat(seen)
-    and seen.league == @home_league_of(boat)
-}
-
-spec fn World.home_league_of(self, boat: Int) -> Int {
-  if @chart.boats.get(boat) is some(listed) { @chart.league_of_home(listed.owner) } else { -1 }
+    and seen.league == @chart.spec_boat_home_league(boat)
 }
 
 // Whether a boat lies at home with no calls left.
 spec fn World.is_free(self, boat: Int) -> Bool {
-  @courses.get(boat) is some(course) and course.is_free_at(@home_league_of(boat))
+  @courses.get(boat) is some(course) and course.is_free_at(@chart.spec_boat_home_league(boat))
 }
 
 // `evenings` has a game's world on each evening from one on which a boat is free at home to the
@@ -78,7 +74,7 @@ pub proof fn overdue_boat_is_late(evenings: [World], eves: [World], boat: Size, 
   require evenings[eves.size].is_told_missed(boat, missed)
 
   spec now = evenings[eves.size]
-  claim missed <= now.day and now.league_of(boat) != now.home_league_of(boat)
+  claim missed <= now.day and now.league_of(boat) != now.chart.spec_boat_home_league(boat)
   claim any evening in evenings { evening.days_waited(boat) > 0 }
   claim missed == now.soonest_home(boat) - now.unheard_waits(boat)
 
@@ -106,7 +102,7 @@ spec fn World.goes_on_from(self, evening: World) -> Bool {
 // The day on which a boat really gets home, if it waits no more.
 spec fn World.soonest_home(self, boat: Int) -> Int {
   course = @courses.get(boat) else return @day
-  @day + days_from(course.league, course.calls, @chart, @home_league_of(boat))
+  @day + days_from(course.league, course.calls, @chart, @chart.spec_boat_home_league(boat))
 }
 
 // The days that a boat has waited, and that are in no entry at home.
@@ -203,7 +199,8 @@ proof fn travel_is_counted(dusk: World, written: Account, at_dawn: [Size], boat:
 // A home has tonight's news of its boat lying there just if it does.
 proof fn home_sees_its_boat(dusk: World, eve: World, boat: Size) {
   require dusk.is_day_after(eve), eve.fits_its_chart(), boat < eve.courses.size
-  claim dusk.is_seen_at_home(boat) == (dusk.league_of(boat) == dusk.home_league_of(boat))
+  claim dusk.is_seen_at_home(boat)
+    == (dusk.league_of(boat) == dusk.chart.spec_boat_home_league(boat))
 
   day_keeps_fitting(dusk, eve)
   prove dusk.chart == eve.chart and dusk.day == eve.day + 1

@@ -63,8 +63,8 @@ spec fn World.has_boat_worked_from(self, dawn: World, boat: Int) -> Bool {
       and dawn.worked(call.port).courses.get(place) == course
       and dawn.worked(call.port).holds.get(place) == @holds.get(boat)
   } else {
-    dawn.chart.home_of(boat) returns _
-      and course.has_sailed_from(before, dawn.chart, dawn.chart.home_of(boat))
+    dawn.chart.boat_home_league(boat) returns _
+      and course.has_sailed_from(before, dawn.chart, dawn.chart.boat_home_league(boat))
       and @holds.get(boat) == dawn.holds.get(boat)
   }
 }
@@ -100,7 +100,7 @@ pub spec fn World.is_alike_at(self, other: World, league: Int) -> Bool {
     and every boat in 0..@courses.size {
       if @courses[boat].league == league or other.courses[boat].league == league {
         @has_boat_of(other, boat)
-          and if @chart.is_home_of(boat, league) {
+          and if @chart.spec_boat_home_league(boat) == league {
             @instructions.get(boat) == other.instructions.get(boat)
           }
       }

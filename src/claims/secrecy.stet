@@ -77,7 +77,7 @@ spec fn World.all_was_noted(self) -> Bool {
     })
       and @has_written_up(boat)
       and every player, home in @homes {
-        if @chart.league_of_home(player) == league { home.is_as_fresh_as(logbook) }
+        if @chart.spec_player_home_league(player) == league { home.is_as_fresh_as(logbook) }
       }
   }
 }
@@ -85,7 +85,7 @@ spec fn World.all_was_noted(self) -> Bool {
 // Nobody knows anything but what can be seen from where they are, as at the start of a game.
 pub spec fn World.knows_only_what_it_sees(self) -> Bool {
   (every boat, logbook in @logbooks { @shows_all_of(logbook, @league_of(boat)) })
-    and every player, home in @homes { @shows_all_of(home, @chart.league_of_home(player)) }
+    and every player, home in @homes { @shows_all_of(home, @chart.spec_player_home_league(player)) }
 }
 
 spec fn World.shows_all_of(self, logbook: Logbook, league: Int) -> Bool {

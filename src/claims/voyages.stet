@@ -9,14 +9,16 @@ spec fn World.has_obeyed_orders(self, eve: World) -> Bool {
   @courses.size == eve.courses.size
     and @instructions.size == eve.instructions.size
     and every boat in 0..@courses.size {
-      boat < @instructions.size and eve.chart.home_of(boat) returns _ and any dawn: Course {
-        dawn.has_taken_orders(
-          @instructions[boat],
-          eve.courses[boat],
-          eve.instructions[boat],
-          eve.chart.home_of(boat),
-        ) and @has_followed(dawn, boat, eve)
-      }
+      boat < @instructions.size
+        and eve.chart.boat_home_league(boat) returns _
+        and any dawn: Course {
+          dawn.has_taken_orders(
+            @instructions[boat],
+            eve.courses[boat],
+            eve.instructions[boat],
+            eve.chart.boat_home_league(boat),
+          ) and @has_followed(dawn, boat, eve)
+        }
     }
 }
 
@@ -31,8 +33,8 @@ spec fn World.has_followed(self, dawn: Course, boat: Int, eve: World) -> Bool {
         and eve.holds.get(boat) is some(before)
         and hold.has_kept_to(call.trades, before)
   } else {
-    eve.chart.home_of(boat) returns _
-      and course.has_sailed_from(dawn, eve.chart, eve.chart.home_of(boat))
+    eve.chart.boat_home_league(boat) returns _
+      and course.has_sailed_from(dawn, eve.chart, eve.chart.boat_home_league(boat))
       and is_hold_unchanged
   }
 }
