@@ -5,6 +5,7 @@ part claims/fitting
 part claims/homecoming
 part claims/locality
 part claims/secrecy
+part claims/terms
 part claims/voyages
 part save_versions
 
@@ -109,60 +110,6 @@ fn World.play_week(edit self) {
   }
 }
 
-// Whether the orders were left at home, the entries of the last reports were put away, and then
-// seven days were played, and nothing else happened. So all that's claimed of `play_day` holds for
-// each day of a turn.
-pub spec fn World.is_turn_after(self, before: World, orders: [Orders?]) -> Bool {
-  any waiting: List<Instructions> {
-    sailing.are_left(waiting, before.instructions, orders, before.chart)
-      and any accounts: List<Account> {
-        are_put_away(accounts, before.accounts)
-          and @is_days_after(World { ..before, instructions: waiting, accounts }, 7)
-      }
-  }
-}
-
-spec fn World.is_days_after(self, start: World, days: Int) -> Bool {
-  decreases days
-
-  if days <= 0 { return identical(self, start) }
-  any eve: World { eve.is_days_after(start, days - 1) and @is_day_after(eve) }
-}
-
-// No boat or home has older news on any subject than it had in `earlier`.
-pub spec fn World.is_as_fresh_as(self, earlier: World) -> Bool {
-  are_as_fresh(@logbooks, earlier.logbooks) and are_as_fresh(@homes, earlier.homes)
-}
-
-spec fn are_as_fresh(later: [Logbook], earlier: [Logbook]) -> Bool {
-  later.size == earlier.size and every i in 0..later.size { later[i].is_as_fresh_as(earlier[i]) }
-}
-
-// Nobody knows anything sooner than a boat could have brought it from where it happened.
-pub spec fn World.no_news_outran_the_boats(self) -> Bool {
-  @logbooks.size == @courses.size
-    and (every boat in 0..@logbooks.size {
-      is_in_reach(@logbooks[boat], @courses[boat].league, @day, @chart)
-    })
-    and every player in 0..@homes.size {
-      is_in_reach(@homes[player], @chart.spec_player_home_league(player), @day, @chart)
-    }
-}
-
-pub spec fn is_in_reach(logbook: Logbook, league: Int, day: Int, chart: Chart) -> Bool {
-  every subject: Subject {
-    if logbook.about(subject) is some(news) { could_arrive(news, league, day, chart) }
-  }
-}
-
-pub spec fn could_arrive(news: News, league: Int, day: Int, chart: Chart) -> Bool {
-  match news.fact {
-    :boat(seen) => (league - seen.league).abs() <= day - news.day
-    :market(seen) =>
-      chart.ports.get(seen.port) is some(port) and (league - port.league).abs() <= day - news.day
-  }
-}
-
 fn World.play_day(edit self) {
   claim @is_as_fresh_as(old self)
   claim if (old self).no_news_outran_the_boats() { @no_news_outran_the_boats() }
@@ -224,21 +171,6 @@ fn World.play_day(edit self) {
 
   @spend_night()
   @carry_accounts(at_dawn)
-}
-
-spec fn World.homes_heard_only_boats(self, earlier: [Logbook]) -> Bool {
-  earlier.size == @homes.size and every player in 0..@homes.size {
-    every subject: Subject {
-      @homes[player].about(subject) == earlier[player].about(subject)
-        or was_told(
-          @homes[player],
-          subject,
-          @chart.spec_player_home_league(player),
-          @logbooks,
-          @leagues(),
-        )
-    }
-  }
 }
 
 fn World.leagues(self) -> List<Size> {

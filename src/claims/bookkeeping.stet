@@ -109,13 +109,6 @@ pub proof fn homecoming_leaves_nothing_away(dusk: World, eve: World, boat: Size)
   prove dusk.has_kept_accounts(eve.next_dawn(), eve)
 }
 
-// Whether each account has lost the entries that were home, and nothing else.
-spec fn are_put_away(accounts: [Account], before: [Account]) -> Bool {
-  accounts.size == before.size and every boat, account in accounts {
-    identical(account, Account { ..before[boat], arrived: [] })
-  }
-}
-
 // The entries that come home in a turn, followed by those that don't, are those that were away
 // before it and then only newer ones. So no report repeats an entry, or skips one.
 pub spec fn World.reports_each_entry_once(self, before: World) -> Bool {

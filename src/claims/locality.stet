@@ -3,45 +3,6 @@
 
 part of world
 
-// These two are only for claims, which can't call what edits a world.
-fn World.next_dawn(self) -> World {
-  var next = copy self
-  next.begin_day()
-  next
-}
-
-pub fn World.next_day(self) -> World {
-  var next = copy self
-  next.play_day()
-  next
-}
-
-pub spec fn World.is_day_after(self, eve: World) -> Bool {
-  opaque
-  eve.next_day() returns _ and identical(self, eve.next_day())
-}
-
-// Those of the first `count` boats that want a berth at a port, each once.
-spec fn World.queue_among(self, count: Int, port: Int) -> [Int] {
-  claim every boat: Int {
-    result.has(boat)
-      == (boat < count
-        and @courses.get(boat) is some(course)
-        and course.is_calling_at(port, @chart))
-  }
-
-  claim every boat in result { 0 <= boat < count }
-  claim every place in 1..result.size { result[place - 1] < result[place] }
-
-  if count <= 0 { return [] }
-  earlier = @queue_among(count - 1, port)
-  if @courses.get(count - 1) is some(course) and course.is_calling_at(port, @chart) {
-    earlier + [count - 1]
-  } else {
-    earlier
-  }
-}
-
 // Each market, and each boat that called, is as that one harbor left it. The other boats sailed.
 spec fn World.has_worked_from(self, dawn: World) -> Bool {
   opaque
@@ -68,8 +29,6 @@ spec fn World.has_boat_worked_from(self, dawn: World, boat: Int) -> Bool {
       and @holds.get(boat) == dawn.holds.get(boat)
   }
 }
-
-fn World.worked(self, port: Size) -> Harbor { @harbor(port, @luck()).at_dusk() }
 
 // Whether two worlds have the same setup, as far as luck goes. Their boats and stocks may differ.
 pub spec fn World.has_odds_of(self, other: World) -> Bool {

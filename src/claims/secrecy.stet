@@ -1,6 +1,40 @@
-// Where each piece of news comes from, and that it was true on its date.
+// Where each piece of news comes from, how fast it can travel, and that it was true on its date.
 
 part of world
+
+// No boat or home has older news on any subject than it had in `earlier`.
+pub spec fn World.is_as_fresh_as(self, earlier: World) -> Bool {
+  are_as_fresh(@logbooks, earlier.logbooks) and are_as_fresh(@homes, earlier.homes)
+}
+
+spec fn are_as_fresh(later: [Logbook], earlier: [Logbook]) -> Bool {
+  later.size == earlier.size and every i in 0..later.size { later[i].is_as_fresh_as(earlier[i]) }
+}
+
+// Nobody knows anything sooner than a boat could have brought it from where it happened.
+pub spec fn World.no_news_outran_the_boats(self) -> Bool {
+  @logbooks.size == @courses.size
+    and (every boat in 0..@logbooks.size {
+      is_in_reach(@logbooks[boat], @courses[boat].league, @day, @chart)
+    })
+    and every player in 0..@homes.size {
+      is_in_reach(@homes[player], @chart.spec_player_home_league(player), @day, @chart)
+    }
+}
+
+pub spec fn is_in_reach(logbook: Logbook, league: Int, day: Int, chart: Chart) -> Bool {
+  every subject: Subject {
+    if logbook.about(subject) is some(news) { could_arrive(news, league, day, chart) }
+  }
+}
+
+pub spec fn could_arrive(news: News, league: Int, day: Int, chart: Chart) -> Bool {
+  match news.fact {
+    :boat(seen) => (league - seen.league).abs() <= day - news.day
+    :market(seen) =>
+      chart.ports.get(seen.port) is some(port) and (league - port.league).abs() <= day - news.day
+  }
+}
 
 // Whether a piece of news is just what can be seen at a league this evening.
 pub spec fn World.shows(self, news: News, league: Int) -> Bool {
@@ -16,10 +50,6 @@ pub spec fn World.shows(self, news: News, league: Int) -> Bool {
       and every good, stall in stalls { seen.quotes[good] == stall.quote() }
   }
 }
-
-spec fn World.lies_at(self, boat: Int, league: Int) -> Bool { @courses.get(boat)?.league == league }
-
-spec fn World.league_of(self, boat: Int) -> Int { @courses.get(boat)?.league else -1 }
 
 // Whether two boats have spent the day side by side, or have crossed. A boat is beside itself.
 spec fn World.met_by_day(self, a: Int, b: Int, eve: World) -> Bool {
@@ -45,6 +75,22 @@ spec fn World.boats_learned_fairly(self, eve: World) -> Bool {
         or any teller, told in eve.logbooks {
           told.about(subject) == logbook.about(subject) and @can_tell(teller, boat, eve)
         }
+    }
+  }
+}
+
+// Whatever is new at a home is in the logbook of a boat that lies in its port tonight.
+spec fn World.homes_heard_only_boats(self, earlier: [Logbook]) -> Bool {
+  earlier.size == @homes.size and every player in 0..@homes.size {
+    every subject: Subject {
+      @homes[player].about(subject) == earlier[player].about(subject)
+        or was_told(
+          @homes[player],
+          subject,
+          @chart.spec_player_home_league(player),
+          @logbooks,
+          @leagues(),
+        )
     }
   }
 }

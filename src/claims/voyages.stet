@@ -54,8 +54,6 @@ spec fn World.has_berthed_fairly(self, dawn: World, port: Int) -> Bool {
     }
 }
 
-spec fn World.days_waited(self, boat: Int) -> Int { @courses.get(boat)?.days_waited else 0 }
-
 // A port's stock has changed only by what its callers took or left, and then by the day's draw.
 spec fn World.has_kept_crates(self, dawn: World, port: Int) -> Bool {
   queue = dawn.queue_among(dawn.courses.size, port)
