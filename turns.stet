@@ -2,10 +2,9 @@
 // keeps the files and draws the map.
 
 import ./src/chart { Chart }
-import ./src/inbox { Verdict }
+import ./src/inbox { Ruling, Verdict }
 import ./src/lines { Mistake }
 import ./src/market
-import ./src/orders { Orders }
 import ./src/report { Report }
 import ./src/saving { BadSave }
 import ./src/setup { read_setup }
@@ -85,19 +84,23 @@ export fn Game.play(edit self, files: [List<u8>]) -> List<Verdict> {
 
   // The turn is played with the orders of the accepted files, and with no others. A receipt names a
   // revision as accepted just if those are its orders.
-  claim any orders: List<Orders?> {
-    @world.is_turn_after(World { ..old @world, receipts: @world.receipts }, orders)
-      and orders.size == @world.receipts.size
-      and every player, given in orders {
-        inbox.are_accepted(given, player, result, files, (old @world).chart, (old self).turn())
-          and @world.receipts[player].tells_of(given)
+  claim any rulings: List<Ruling> {
+    @world.is_turn_after(old @world, rulings)
+      and rulings.size == @world.receipts.size
+      and every player, ruling in rulings {
+        inbox.are_accepted(
+          ruling.orders(),
+          player,
+          result,
+          files,
+          (old @world).chart,
+          (old self).turn(),
+        ) and @world.receipts[player].tells_of(ruling.orders())
       }
   }
 
   verdicts = @check(files)
-  settled = inbox.settle(files, @world.chart, @turn())
-  @world.receipts = settled.receipts
-  @world.play_turn(settled.orders)
+  @world.play_turn(inbox.settle(files, @world.chart, @turn()))
   verdicts
 }
 

@@ -21,36 +21,56 @@ pub type Receipt =
   | set_aside(Int)
   | no_file
 
-// For each player, their orders or none if they're missing, and what they're told of that.
-pub data Settlement { orders: List<Orders?>, receipts: List<Receipt> }
+// The one outcome of a player's files. The orders that are taken, the receipt and the verdict on
+// each file all follow from it, so they can't disagree.
+pub type Ruling =
+  | accepted(Orders)
+  // Different orders shared this revision, which was the player's highest.
+  | set_aside(Int)
+  | no_file
 
-pub fn settle(files: [List<u8>], chart: Chart, turn: Size) -> Settlement {
-  claim result.orders.size == chart.players.size
-  claim are_receipts_for(result.receipts, files, chart, turn)
-  claim every player, given in result.orders {
-    given == choose(readable(files, chart, turn), player)
-      and result.receipts[player].tells_of(given)
-  }
+pub fn Ruling.receipt(self) -> Receipt {
+  claim result.tells_of(@orders())
 
-  claim every given in result.orders {
-    if given is some(orders) { orders.is_on_chart(chart) }
-  }
-
-  handed_in = readable(files, chart, turn)
-  Settlement {
-    orders: List.filled_by(chart.players.size, player => choose(handed_in, player)),
-    receipts: List.filled_by(chart.players.size, player => receipt_for(handed_in, player)),
+  match self {
+    :accepted(orders) => :accepted(orders.revision)
+    :set_aside(revision) => :set_aside(revision)
+    :no_file => :no_file
   }
 }
 
-fn receipt_for(handed_in: [Orders], player: Size) -> Receipt {
-  claim result.suits(player, handed_in) and result.tells_of(choose(handed_in, player))
+// `orders` are from one of the files that were ruled on.
+fn Ruling.verdict_on(self, orders: Orders) -> Verdict {
+  match self {
+    :accepted(taken) if taken == orders => :accepted(orders.player)
+    :set_aside(revision) if revision == orders.revision => :conflicting(orders.player)
+    else => :replaced(orders.player)
+  }
+}
 
-  if choose(handed_in, player) is some(orders) { return :accepted(orders.revision) }
+// Returns a ruling for each player.
+pub fn settle(files: [List<u8>], chart: Chart, turn: Size) -> List<Ruling> {
+  claim result.size == chart.players.size
+  claim readable(files, chart, turn) returns _
+  claim every player, ruling in result { ruling.suits(player, readable(files, chart, turn)) }
+  claim every ruling in result {
+    if ruling is :accepted(orders) { orders.is_on_chart(chart) }
+  }
+
+  handed_in = readable(files, chart, turn)
+  List.filled_by(chart.players.size, player => rule_on(handed_in, player))
+}
+
+fn rule_on(handed_in: [Orders], player: Size) -> Ruling {
+  claim result.suits(player, handed_in)
+  claim every orders in handed_in {
+    if orders.player == player and is_last_word(orders, handed_in) { result.orders() == orders }
+  }
 
   theirs = handed_in.filter(orders => orders.player == player)
   latest = theirs.max_by(orders => orders.revision) else return :no_file
-  :set_aside(latest.revision)
+  is_tied = theirs.any(other => other.revision == latest.revision and other != latest)
+  if is_tied { :set_aside(latest.revision) } else { :accepted(latest) }
 }
 
 // Returns a verdict for each file.
@@ -59,29 +79,52 @@ pub fn judge(files: [List<u8>], chart: Chart, turn: Size) -> List<Verdict> {
 
   // What's accepted is just what's obeyed.
   claim if settle(files, chart, turn) returns obeyed {
-    every player, orders in obeyed.orders {
-      are_accepted(orders, player, result, files, chart, turn)
+    every player, ruling in obeyed {
+      are_accepted(ruling.orders(), player, result, files, chart, turn)
     }
   }
 
-  handed_in = readable(files, chart, turn)
-  files.map(file => judge_one(file, handed_in, chart, turn))
+  rulings = settle(files, chart, turn)
+  files.map(file => judge_one(file, rulings, chart, turn))
 }
 
-fn judge_one(file: [u8], handed_in: [Orders], chart: Chart, turn: Size) -> Verdict {
+fn judge_one(file: [u8], rulings: [Ruling], chart: Chart, turn: Size) -> Verdict {
   claim orders_in(file, chart, turn) returns _
   claim if orders_in(file, chart, turn) is some(orders) {
-    if handed_in.has(orders) { result.suits(orders, handed_in) }
+    orders.player < rulings.size and result == rulings[orders.player].verdict_on(orders)
   } else {
     result is :refused(_)
   }
 
   orders = read_orders(file, chart, turn) catch mistake { return :refused(mistake) }
-  if choose(handed_in, orders.player) == orders { return :accepted(orders.player) }
+  rulings[orders.player].verdict_on(orders)
+}
 
-  is_replaced =
-    handed_in.any(other => other.player == orders.player and other.revision > orders.revision)
-  if is_replaced { :replaced(orders.player) } else { :conflicting(orders.player) }
+fn readable(files: [List<u8>], chart: Chart, turn: Size) -> List<Orders> {
+  claim every orders in result {
+    any file in files { orders_in(file, chart, turn) == orders }
+  }
+
+  claim every file in files {
+    if orders_in(file, chart, turn) is some(orders) { result.has(orders) }
+  }
+
+  files.filter_map(file => orders_in(file, chart, turn))
+}
+
+// `judge` is what tells the caller why a file was left out.
+fn orders_in(file: [u8], chart: Chart, turn: Size) -> Orders? {
+  read_orders(file, chart, turn) catch _ { none }
+}
+
+// The orders that are taken, or none if the player counts as missing.
+pub spec fn Ruling.orders(self) -> Orders? {
+  if self is :accepted(orders) { orders } else { none }
+}
+
+spec fn Ruling.suits(self, player: Int, handed_in: [Orders]) -> Bool {
+  @receipt().suits(player, handed_in)
+    and if self is :accepted(orders) { orders.player == player and is_last_word(orders, handed_in) }
 }
 
 // A file is refused only if it can't be read. Otherwise its verdict depends on nothing but the
@@ -167,40 +210,11 @@ pub spec fn Receipt.tells_of(self, taken: Orders?) -> Bool {
   if self is :accepted(revision) { taken?.revision == revision } else { taken is none }
 }
 
-fn readable(files: [List<u8>], chart: Chart, turn: Size) -> List<Orders> {
-  claim every orders in result {
-    any file in files { orders_in(file, chart, turn) == orders }
-  }
-
-  claim every file in files {
-    if orders_in(file, chart, turn) is some(orders) { result.has(orders) }
-  }
-
-  files.filter_map(file => orders_in(file, chart, turn))
-}
-
-// `judge` is what tells the caller why a file was left out.
-fn orders_in(file: [u8], chart: Chart, turn: Size) -> Orders? {
-  read_orders(file, chart, turn) catch _ { none }
-}
-
 // Whether these orders were handed in, and all of their player's others have lower revisions.
 spec fn is_last_word(orders: Orders, handed_in: [Orders]) -> Bool {
   handed_in.has(orders) and every other in handed_in {
     other.player != orders.player or other == orders or other.revision < orders.revision
   }
-}
-
-fn choose(handed_in: [Orders], player: Size) -> Orders? {
-  claim if result is some(orders) { orders.player == player and is_last_word(orders, handed_in) }
-  claim every orders in handed_in {
-    if orders.player == player and is_last_word(orders, handed_in) { result == orders }
-  }
-
-  theirs = handed_in.filter(orders => orders.player == player)
-  latest = try theirs.max_by(orders => orders.revision)
-  if theirs.any(other => other.revision == latest.revision and other != latest) { return none }
-  latest
 }
 
 pub spec fn are_same_files(a: [List<u8>], b: [List<u8>]) -> Bool {
@@ -218,18 +232,16 @@ pub proof fn arrival_is_ignored(a: [List<u8>], b: [List<u8>], chart: Chart, turn
   if readable(a, chart, turn) returns in_a {
     if readable(b, chart, turn) returns in_b {
       prove every player in 0..chart.players.size {
-        choose(in_a, player) == choose(in_b, player)
-          and receipt_for(in_a, player) == receipt_for(in_b, player)
+        rule_on(in_a, player) == rule_on(in_b, player)
       } by {
-        choice_ignores_order(in_a, in_b, player)
+        ruling_ignores_order(in_a, in_b, player)
       }
     }
   }
 }
 
-proof fn choice_ignores_order(a: List<Orders>, b: List<Orders>, player: Size) {
+proof fn ruling_ignores_order(a: List<Orders>, b: List<Orders>, player: Size) {
   require every orders in a { b.has(orders) }
   require every orders in b { a.has(orders) }
-  claim choose(a, player) == choose(b, player)
-  claim receipt_for(a, player) == receipt_for(b, player)
+  claim rule_on(a, player) == rule_on(b, player)
 }

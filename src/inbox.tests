@@ -9,13 +9,13 @@ fn from_ana(revision: Int, port: Str) -> List<u8> {
 fn verdicts(files: [List<u8>]) -> List<Verdict> { judge(files, read_setup(coast).chart, 1) }
 
 fn receipts(files: [List<u8>]) -> List<Receipt> {
-  settle(files, read_setup(coast).chart, 1).receipts
+  settle(files, read_setup(coast).chart, 1).map(ruling => ruling.receipt())
 }
 
 // The port that the orders which count send Paloma to.
 fn destination(files: [List<u8>]) -> Size? {
-  chosen = settle(files, read_setup(coast).chart, 1).orders
-  (try chosen[0]).routes[0].calls[0].port
+  :accepted(orders) = settle(files, read_setup(coast).chart, 1)[0] else return none
+  orders.routes[0].calls[0].port
 }
 
 test "the highest revision counts, whenever it arrives" {

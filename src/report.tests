@@ -10,9 +10,7 @@ const beto = 1
 fn after(turns: Size, setup: Str = coast) -> World {
   var game = World.new(read_setup(setup))
   file = coast_file(1, "Ana", "voyage Paloma\ncall Baracoa")
-  for _ in 0..turns {
-    game.play_turn(settle([file], game.chart, game.turn()).orders)
-  }
+  for _ in 0..turns { game.play_turn(settle([file], game.chart, game.turn())) }
 
   game
 }

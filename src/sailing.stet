@@ -1,26 +1,29 @@
 // How orders wait at home, and how a boat takes them up and follows them.
 
 import ./chart { Chart }
+import ./inbox { Ruling }
 import ./orders { Call, Kind, Orders, Route }
 
 // What a player has left at home for one boat. Orders travel no faster than other news, so the boat
 // only finds them when it comes in.
 pub data Instructions { voyage: List<Call> = [], standing: List<Call> = [] }
 
-// Leaves a turn's orders at home. `orders` has each player's, and `waiting` each boat's.
-pub fn leave_at_home(edit waiting: [Instructions], orders: [Orders?], chart: Chart) {
+// Leaves a turn's orders at home. `rulings` has each player's, and `waiting` each boat's.
+pub fn leave_at_home(edit waiting: [Instructions], rulings: [Ruling], chart: Chart) {
   require waiting.size == chart.boats.size
 
   // A missing player's orders stand, whatever the others hand in.
   claim every boat in 0..waiting.size {
-    if orders.get(chart.boats[boat].owner) is some(none) { waiting[boat] == (old waiting)[boat] }
+    if rulings.get(chart.boats[boat].owner) is some(:set_aside(_) | :no_file) {
+      waiting[boat] == (old waiting)[boat]
+    }
   }
 
   // And a player who isn't missing gets just what they asked for.
-  claim are_left(waiting, old waiting, orders, chart)
+  claim are_left(waiting, old waiting, rulings, chart)
 
   for boat, listed in chart.boats {
-    given = orders[listed.owner] else continue
+    :accepted(given) = rulings[listed.owner] else continue
     waiting[boat].update(given, boat)
   }
 }
@@ -29,14 +32,14 @@ pub fn leave_at_home(edit waiting: [Instructions], orders: [Orders?], chart: Cha
 pub spec fn are_left(
   waiting: [Instructions],
   before: [Instructions],
-  orders: [Orders?],
+  rulings: [Ruling],
   chart: Chart,
 ) -> Bool {
   waiting.size == before.size
     and waiting.size == chart.boats.size
     and every boat, listed in chart.boats {
-      listed.owner < orders.size
-        and if orders[listed.owner] is some(given) {
+      listed.owner < rulings.size
+        and if rulings[listed.owner].orders() is some(given) {
           waiting[boat].is_update_of(before[boat], given.routes, boat)
         } else {
           waiting[boat] == before[boat]

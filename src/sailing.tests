@@ -13,8 +13,8 @@ test "new orders replace only the routes that they name" {
   ]
 
   var waiting = List.filled(3, before)
-  orders: List<Orders?> = [Orders { player: 0, revision: 1, routes }, none]
-  leave_at_home(edit waiting, orders, read_setup(coast).chart)
+  rulings: List<Ruling> = [:accepted(Orders { player: 0, revision: 1, routes }), :no_file]
+  leave_at_home(edit waiting, rulings, read_setup(coast).chart)
   expect waiting[0] == Instructions { voyage: to_matanzas, standing: to_baracoa }
   expect waiting[1] == Instructions { voyage: [], standing: to_matanzas }
   expect waiting[2] == before

@@ -11,7 +11,7 @@ fn under_way() -> World {
   var world = World.new(read_setup(coast))
   routes = "voyage Paloma\ncall Baracoa\nbuy 3 coffee at 20\nstanding Paloma\ncall Matanzas"
   file = coast_file(1, "Ana", routes)
-  world.play_turn(settle([file], world.chart, 1).orders)
+  world.play_turn(settle([file], world.chart, 1))
   world
 }
 
@@ -84,7 +84,7 @@ test "an account that doesn't fit the chart or its boat is refused, even with a 
   var world = World.new(read_setup(coast))
   routes = "voyage Paloma\ncall Matanzas\nbuy 1 sugar at 9\ncall Baracoa"
   file = coast_file(1, "Ana", routes)
-  world.play_turn(settle([file], world.chart, 1).orders)
+  world.play_turn(settle([file], world.chart, 1))
   expect load(save(world)) == world
 
   ordered = Trade { side: :buy, good: 2, crates: 1, limit: 9 }

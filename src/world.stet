@@ -13,7 +13,7 @@ import bytes { Bytes }
 import ./account { Account, Entry, Taking, Visit, days_waited_in, waits_in }
 import ./chart { Chart }
 import ./harbor { Harbor }
-import ./inbox { Receipt }
+import ./inbox { Receipt, Ruling }
 import ./luck { Luck }
 import ./market { Hold, Stall, Swing }
 import ./meetings { spread, was_told }
@@ -74,19 +74,22 @@ pub fn World.turn(self) -> Size { turn_after(@day) }
 
 pub fn turn_after(day: Size) -> Size { day / days_in_turn + 1 }
 
-// `orders` has each player's, or none for one who's missing.
-pub fn World.play_turn(edit self, orders: [Orders?]) {
+// `rulings` has one for each player.
+pub fn World.play_turn(edit self, rulings: [Ruling]) {
   claim @is_as_fresh_as(old self)
   claim if (old self).no_news_outran_the_boats() { @no_news_outran_the_boats() }
-  claim @is_turn_after(old self, orders)
+  claim @is_turn_after(old self, rulings) and @has_receipts_of(rulings)
   claim @reports_each_entry_once(old self)
-  claim if (old self).fits_its_chart() and every given in orders {
-    if given is some(theirs) { theirs.is_on_chart(@chart) }
-  } {
+  claim if (old self).fits_its_chart()
+      and rulings.size == @chart.players.size
+      and every ruling in rulings {
+        if ruling is :accepted(orders) { orders.is_on_chart(@chart) }
+      } {
     @fits_its_chart()
   }
 
-  sailing.leave_at_home(edit @instructions, orders, @chart)
+  sailing.leave_at_home(edit @instructions, rulings, @chart)
+  @receipts = rulings.map(ruling => ruling.receipt())
 
   // What came home in the last turn was in its reports.
   for edit account in @accounts { account.arrived.clear() }

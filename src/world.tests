@@ -4,13 +4,13 @@ import ./setup { read_setup }
 
 fn start(setup: Str = coast) -> World { World.new(read_setup(setup)) }
 
-fn World.orders_from(self, player: Str, routes: Str) -> Orders {
-  read_orders(coast_file(@turn(), player, routes), @chart, @turn())
+fn World.orders_from(self, player: Str, routes: Str) -> Ruling {
+  :accepted(read_orders(coast_file(@turn(), player, routes), @chart, @turn()))
 }
 
 // Leaves Ana's orders at home, for a test that goes a day at a time.
 fn World.tell_ana(edit self, routes: Str) {
-  sailing.leave_at_home(edit @instructions, [@orders_from("Ana", routes), none], @chart)
+  sailing.leave_at_home(edit @instructions, [@orders_from("Ana", routes), :no_file], @chart)
 }
 
 fn World.play_days(edit self, days: Size) {
@@ -34,10 +34,19 @@ test "a call takes a day at a berth, after the days of sailing" {
 
 test "a missing player's boats follow their standing orders, and stay home if they have none" {
   var world = start()
-  world.play_turn([world.orders_from("Ana", "standing Paloma\n{sugar_run}"), none])
-  for _ in 0..5 { world.play_turn([none, none]) }
+  world.play_turn([world.orders_from("Ana", "standing Paloma\n{sugar_run}"), :no_file])
+  for _ in 0..5 { world.play_turn([:no_file, :no_file]) }
   expect world.turn() == 7 and world.holds[0].coins == 100 + 7 * 50
   expect world.courses[1] == Course { league: 0 } and world.courses[2] == Course { league: 9 }
+}
+
+test "each turn replaces the last one's receipts" {
+  var world = start()
+  world.play_turn([world.orders_from("Ana", "revision 3"), :set_aside(2)])
+  expect world.receipts == [:accepted(3), :set_aside(2)]
+
+  world.play_turn([:no_file, :no_file])
+  expect world.receipts == [:no_file, :no_file]
 }
 
 test "a boat finishes its voyage before it finds new orders" {
@@ -150,12 +159,12 @@ test "a rival's boat brings news too" {
 
 test "boats that cross between two nights exchange news" {
   var world = start()
-  orders: List<Orders?> = [
+  rulings: List<Ruling> = [
     world.orders_from("Ana", "voyage Paloma\ncall Baracoa"),
     world.orders_from("Beto", "voyage Tiburón\ncall Habana"),
   ]
 
-  sailing.leave_at_home(edit world.instructions, orders, world.chart)
+  sailing.leave_at_home(edit world.instructions, rulings, world.chart)
   world.play_days(4)
   expect world.leagues() == [4, 0, 5] and world.logbooks[0].about(:market(2)) is none
 

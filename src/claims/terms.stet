@@ -21,17 +21,30 @@ pub spec fn World.is_day_after(self, eve: World) -> Bool {
   eve.next_day() returns _ and identical(self, eve.next_day())
 }
 
-// Whether the orders were left at home, the entries of the last reports were put away, and then
-// seven days were played, and nothing else happened. So all that's claimed of `play_day` holds for
-// each day of a turn.
-pub spec fn World.is_turn_after(self, before: World, orders: [Orders?]) -> Bool {
-  any waiting: List<Instructions> {
-    sailing.are_left(waiting, before.instructions, orders, before.chart)
-      and any accounts: List<Account> {
-        are_put_away(accounts, before.accounts)
-          and @is_days_after(World { ..before, instructions: waiting, accounts }, 7)
-      }
+// Whether a turn was begun with these rulings, and then seven days were played, and nothing else
+// happened. So all that's claimed of `play_day` holds for each day of a turn.
+pub spec fn World.is_turn_after(self, before: World, rulings: [Ruling]) -> Bool {
+  any start: World {
+    start.has_begun_turn(before, rulings) and @is_days_after(start, 7)
   }
+}
+
+// The orders were left at home, the receipts written, and the entries of the last reports put away.
+spec fn World.has_begun_turn(self, before: World, rulings: [Ruling]) -> Bool {
+  identical(self, World {
+    ..before,
+    instructions: @instructions,
+    receipts: @receipts,
+    accounts: @accounts,
+  })
+    and sailing.are_left(@instructions, before.instructions, rulings, before.chart)
+    and @has_receipts_of(rulings)
+    and are_put_away(@accounts, before.accounts)
+}
+
+spec fn World.has_receipts_of(self, rulings: [Ruling]) -> Bool {
+  @receipts.size == rulings.size
+    and every player, ruling in rulings { @receipts[player] == ruling.receipt() }
 }
 
 spec fn World.is_days_after(self, start: World, days: Int) -> Bool {
