@@ -39,7 +39,7 @@ pub data Account {
   // that are away are all calls.
   arrived: List<Entry> = [],
   away: List<Entry> = [],
-  // The day of the newest entry that has ever come home.
+  // The day of the newest entry that has ever come home, or none if no entry has.
   home_day: Size? = none,
   // The calls that the boat had left after that entry, or when the account was opened.
   calls_left: List<Call> = [],
@@ -66,6 +66,9 @@ pub fn Account.at_home(self, boat: Size) -> BoatAccount {
   left = @home_day.map(day => CallsLeft { day, calls: @calls_left })
   BoatAccount { boat, entries: @arrived, left }
 }
+
+// Whether one has in any turn, and not just in this one.
+pub fn Account.has_any_entry_come_home(self) -> Bool { @home_day is not none }
 
 // A boat carries the entries that are away up to this day.
 pub fn Account.day_aboard(self, boat: Size) -> Size { @carriers.get(boat) else 0 }

@@ -20,11 +20,11 @@ pub data Report {
   // The latest that has reached home on each port, and then on each boat, in the chart's order.
   // Those that there's no news of are left out.
   news: List<News>,
-  // What's waiting at home for each of the player's own boats.
+  // What's waiting at home for each of the player's own boats, in the chart's order.
   orders: List<BoatOrders>,
-  // What has come home of the account of each of the player's own boats, in the chart's order.
+  // What has come home of each one's account, in the same order.
   accounts: List<BoatAccount>,
-  // When each of the player's own boats is due home, in the same order.
+  // When each is due home, in the same order.
   homecomings: List<Homecoming>,
 }
 
@@ -42,103 +42,32 @@ pub data Due {
   missed: Size? = none,
 }
 
+// This is given the whole world, and must take from it only what's at the player's home. Nothing in
+// its types sees to that. Its claim and `only_home_matters` do, so a new field needs a line in
+// `tells_home`, and whatever it's made from needs one in `have_same_home`.
 pub fn report_for(world: World, player: Size) -> Report {
   claim result.tells_home(world, player)
 
-  write_report(
-    world.chart,
+  chart = world.chart
+  home = world.homes[player]
+  fleet = chart.boats_of(player)
+  Report {
+    chart,
     player,
-    world.day,
-    world.receipts.get(player),
-    world.homes[player],
-    own_orders(world, player),
-    own_accounts(world, player),
-    own_homecomings(world, player),
-  )
+    day: world.day,
+    next_turn: turn_after(world.day),
+    receipt: world.receipts.get(player),
+    news: latest_news(home, chart),
+    orders: fleet.map(boat => BoatOrders { boat, waiting: world.instructions[boat] }),
+    accounts: fleet.map(boat => world.accounts[boat].at_home(boat)),
+    homecomings: fleet.map(boat => {
+      Homecoming { boat, due: when_due(chart, boat, world.day, home, world.accounts[boat]) }
+    }),
+  }
 }
 
-// Whether a report has the receipt, news, orders, accounts and due days that are at the player's
-// home, and no others.
-pub spec fn Report.tells_home(self, world: World, player: Int) -> Bool {
-  @chart == world.chart
-    and @player == player
-    and @day == world.day
-    and @next_turn == world.day / 7 + 1
-    and @receipt == world.receipts.get(player)
-    and world.homes.get(player) is some(home)
-    and @has_news_of(home)
-    and are_own_orders(@orders, world, player)
-    and are_own_accounts(@accounts, world, player)
-    and are_own_homecomings(@homecomings, world, player)
-    and @homecomings.size == @accounts.size
-    and every i, shown in @homecomings { shown.boat == @accounts[i].boat }
-}
-
-spec fn Report.has_news_of(self, home: Logbook) -> Bool {
-  (every news in @news { home.about(news.subject()) == news })
-    and (every port in 0..@chart.ports.size {
-      if home.about(:market(port)) is some(news) { @news.has(news) }
-    })
-    and every boat in 0..@chart.boats.size {
-      if home.about(:boat(boat)) is some(news) { @news.has(news) }
-    }
-}
-
-spec fn are_own_orders(orders: [BoatOrders], world: World, player: Int) -> Bool {
-  (every shown in orders {
-    world.chart.boats.get(shown.boat)?.owner == player
-      and world.instructions.get(shown.boat) == shown.waiting
-  })
-    and every boat, listed in world.chart.boats {
-      if listed.owner == player {
-        any shown in orders { shown.boat == boat }
-      }
-    }
-}
-
-// Each of the player's boats is there once, in the chart's order, and no rival's is.
-spec fn are_own_accounts(accounts: [BoatAccount], world: World, player: Int) -> Bool {
-  (every shown in accounts {
-    world.chart.boats.get(shown.boat)?.owner == player
-      and world.accounts.get(shown.boat) is some(account)
-      and shown.entries == account.arrived
-      and shown.left?.day == account.home_day
-      and if shown.left is some(left) { left.calls == account.calls_left }
-  })
-    and (every i in 1..accounts.size { accounts[i - 1].boat < accounts[i].boat })
-    and every boat, listed in world.chart.boats {
-      if listed.owner == player {
-        any shown in accounts { shown.boat == boat }
-      }
-    }
-}
-
-spec fn are_own_homecomings(homecomings: [Homecoming], world: World, player: Int) -> Bool {
-  (every shown in homecomings {
-    world.chart.boats.get(shown.boat)?.owner == player
-      and world.is_told_due(shown.boat, shown.due?.day)
-      and world.is_told_missed(shown.boat, if shown.due is some(due) { due.missed } else { none })
-      and if shown.due is some(due) { 7 * (due.turn - 1) < due.day + 1 <= 7 * due.turn }
-  })
-    and every boat, listed in world.chart.boats {
-      if listed.owner == player {
-        any shown in homecomings { shown.boat == boat }
-      }
-    }
-}
-
-// This isn't given the world, so it can't let anything slip.
-fn write_report(
-  chart: Chart,
-  player: Size,
-  day: Size,
-  receipt: Receipt?,
-  home: Logbook,
-  orders: [BoatOrders],
-  accounts: [BoatAccount],
-  homecomings: [Homecoming],
-) -> Report {
-  claim result.has_news_of(home)
+fn latest_news(home: Logbook, chart: Chart) -> List<News> {
+  claim is_all_news_in(result, home, chart)
 
   subjects = List.filled_by(chart.ports.size, port => Subject.market(port))
     + List.filled_by(chart.boats.size, boat => Subject.boat(boat))
@@ -152,39 +81,7 @@ fn write_report(
     if home.about(subject) is some(latest) { news.push(latest) }
   }
 
-  Report {
-    chart,
-    player,
-    day,
-    next_turn: turn_after(day),
-    receipt,
-    news,
-    orders,
-    accounts,
-    homecomings,
-  }
-}
-
-fn own_orders(world: World, player: Size) -> List<BoatOrders> {
-  // Only what's at home is shown, and never a rival's orders.
-  claim are_own_orders(result, world, player)
-
-  world.chart.boats_of(player).map(boat => BoatOrders { boat, waiting: world.instructions[boat] })
-}
-
-fn own_accounts(world: World, player: Size) -> List<BoatAccount> {
-  claim are_own_accounts(result, world, player)
-
-  world.chart.boats_of(player).map(boat => world.accounts[boat].at_home(boat))
-}
-
-fn own_homecomings(world: World, player: Size) -> List<Homecoming> {
-  claim are_own_homecomings(result, world, player)
-
-  world.chart.boats_of(player).map(boat => {
-    due = when_due(world.chart, boat, world.day, world.homes[player], world.accounts[boat])
-    Homecoming { boat, due }
-  })
+  news
 }
 
 // This isn't given the boat's course, which would tell of waits that home hasn't heard of.
@@ -197,7 +94,7 @@ fn when_due(chart: Chart, boat: Size, today: Size, home: Logbook, account: Accou
   }
 
   // An account that was opened at sea holds nothing that home knows until an entry comes.
-  if account.home_day is none { return none }
+  if not account.has_any_entry_come_home() { return none }
 
   // A boat that's overdue can't be home before tomorrow.
   counted = try account.due_day
@@ -205,6 +102,58 @@ fn when_due(chart: Chart, boat: Size, today: Size, home: Logbook, account: Accou
 }
 
 fn due_on(day: Size) -> Due { Due { day, turn: turn_after(day) } }
+
+// Whether a report has the receipt, news, orders, accounts and due days that are at the player's
+// home, and no others.
+pub spec fn Report.tells_home(self, world: World, player: Int) -> Bool {
+  @chart == world.chart
+    and @player == player
+    and @day == world.day
+    and @next_turn == world.day / 7 + 1
+    and @receipt == world.receipts.get(player)
+    and world.homes.get(player) is some(home)
+    and is_all_news_in(@news, home, @chart)
+    and @lists_own_boats()
+    and (every shown in @orders { world.instructions.get(shown.boat) == shown.waiting })
+    and (every shown in @accounts { is_account_at_home(shown, world) })
+    and every shown in @homecomings { is_due_as_home_counts(shown, world) }
+}
+
+spec fn is_all_news_in(shown: [News], home: Logbook, chart: Chart) -> Bool {
+  (every news in shown { home.about(news.subject()) == news })
+    and (every port in 0..chart.ports.size {
+      if home.about(:market(port)) is some(news) { shown.has(news) }
+    })
+    and every boat in 0..chart.boats.size {
+      if home.about(:boat(boat)) is some(news) { shown.has(news) }
+    }
+}
+
+// The three lists of boats run side by side. They have each of the player's boats once, in the
+// chart's order, and no rival's.
+spec fn Report.lists_own_boats(self) -> Bool {
+  boats = @orders.map(shown => shown.boat)
+  @accounts.map(shown => shown.boat) == boats
+    and @homecomings.map(shown => shown.boat) == boats
+    and (every boat in boats { @chart.boats.get(boat)?.owner == @player })
+    and (every i in 1..boats.size { boats[i - 1] < boats[i] })
+    and every boat, listed in @chart.boats {
+      if listed.owner == @player { boats.has(boat) }
+    }
+}
+
+spec fn is_account_at_home(shown: BoatAccount, world: World) -> Bool {
+  world.accounts.get(shown.boat) is some(account)
+    and shown.entries == account.arrived
+    and shown.left?.day == account.home_day
+    and if shown.left is some(left) { left.calls == account.calls_left }
+}
+
+spec fn is_due_as_home_counts(shown: Homecoming, world: World) -> Bool {
+  world.is_told_due(shown.boat, shown.due?.day)
+    and world.is_told_missed(shown.boat, if shown.due is some(due) { due.missed } else { none })
+    and if shown.due is some(due) { 7 * (due.turn - 1) < due.day + 1 <= 7 * due.turn }
+}
 
 // Whether two worlds have the same chart and date, and the same receipt, news, orders and accounts
 // at a player's home. A boat that lies there has its calls with it.
