@@ -1,4 +1,5 @@
-// The whole truth of a game, which no player sees, and the order of events in a day.
+// The whole truth of a game, which no player sees, and the order of events in a day. The rules that
+// its claims name are in claims/, and the forms in which it's saved are in save_versions.stet.
 
 part claims/bookkeeping
 part claims/fitting
@@ -113,65 +114,24 @@ fn World.play_week(edit self) {
   }
 }
 
+// A day has five steps. Each rule that's claimed of it is spelled out and explained in claims/.
 fn World.play_day(edit self) {
-  claim @is_as_fresh_as(old self)
-  claim if (old self).no_news_outran_the_boats() { @no_news_outran_the_boats() }
+  spec eve = old self
+  spec dawn = eve.next_dawn()
 
-  claim @day == old @day + 1
-
-  // A boat learns only what it sees, or hears from a boat that it meets. It misses none of that.
-  claim @boats_learned_fairly(old self)
-  claim @boats_told_all(old self) and @all_was_noted()
-
-  // A home learns only what's in the logbook of a boat that lies in its port that night.
-  claim @homes_heard_only_boats(old @homes)
-
-  // Nothing that's played changes the luck of the days to come.
-  claim @has_odds_of(old self)
-
-  // Each market and boat ends the day as its own harbor leaves it, or as it sails.
-  spec dawn = (old self).next_dawn()
-  claim (old self).next_dawn() returns _ and @has_worked_from(dawn)
-
-  // Each account is true, and travels only aboard its owner's boats.
-  claim @has_kept_accounts(dawn, old self)
-
-  // No other player's orders can move my boats.
-  claim @has_obeyed_orders(old self) by { boats_follow_their_calls(self, dawn) }
-
-  claim every port in 0..@markets.size {
-    @has_berthed_fairly(dawn, port) and @has_kept_crates(dawn, port)
-  } by {
-    ports_keep_their_rules(self, dawn, port)
-  }
+  claim @day == eve.day + 1 and @has_odds_of(eve)
+  claim eve.next_dawn() returns _ and @has_worked_from(dawn)
+  claim @has_kept_rules_of_sailing(dawn, eve) by { work_keeps_its_rules(self, dawn) }
+  claim @has_kept_accounts(dawn, eve)
+  claim @is_as_fresh_as(eve) and @all_was_noted() and @homes_heard_only_boats(eve.homes)
+  claim @boats_learned_fairly(eve) and @boats_told_all(eve) by { meetings_pass_news(self, eve) }
+  claim if eve.no_news_outran_the_boats() { @no_news_outran_the_boats() }
 
   @begin_day()
   at_dawn = @leagues()
   @sail_and_trade()
   @meet_at_sea(at_dawn)
-
-  // No boat moves more than a league, so those in one place at noon are side by side or crossing.
-  prove every a in 0..@courses.size {
-    every b in 0..@courses.size {
-      (at_dawn[a] + @courses[a].league == at_dawn[b] + @courses[b].league)
-        == @met_by_day(a, b, old self)
-    }
-  }
-
-  prove every boat, logbook in @logbooks {
-    every subject: Subject {
-      any teller, told in old @logbooks {
-        told.about(subject) == logbook.about(subject) and @met_by_day(teller, boat, old self)
-      }
-    }
-  }
-
-  prove every boat, logbook in @logbooks {
-    every teller, told in old @logbooks {
-      if @met_by_day(teller, boat, old self) { logbook.is_as_fresh_as(told) }
-    }
-  }
-
+  prove @are_heard_at_sea(@logbooks, eve) by { noon_is_where_boats_meet(self, at_dawn, eve) }
   @spend_night()
   @carry_accounts(at_dawn)
 }
@@ -308,20 +268,7 @@ fn World.carry_accounts(edit self, at_dawn: [Size]) {
 fn World.spend_night(edit self) {
   claim if (old self).no_news_outran_the_boats() { @no_news_outran_the_boats() }
   claim @is_as_fresh_as(old self) and @all_was_noted() and @homes_heard_only_boats(old @homes)
-  claim every boat, logbook in @logbooks {
-    every subject: Subject {
-      logbook.about(subject) is some(news) and @shows(news, @league_of(boat))
-        or any teller, told in old @logbooks {
-          told.about(subject) == logbook.about(subject) and @league_of(teller) == @league_of(boat)
-        }
-    }
-  }
-
-  claim every boat, logbook in @logbooks {
-    every teller, told in old @logbooks {
-      if @league_of(teller) == @league_of(boat) { logbook.is_as_fresh_as(told) }
-    }
-  }
+  claim @has_talked_at_night(old @logbooks)
 
   @write_logbooks()
   leagues = @leagues()

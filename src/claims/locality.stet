@@ -30,7 +30,8 @@ spec fn World.has_boat_worked_from(self, dawn: World, boat: Int) -> Bool {
   }
 }
 
-// Whether two worlds have the same setup, as far as luck goes. Their boats and stocks may differ.
+// Whether two worlds have the same setup, as far as luck goes. Their boats and stocks may differ,
+// so nothing that's played changes the luck of the days to come.
 pub spec fn World.has_odds_of(self, other: World) -> Bool {
   @seed == other.seed
     and @courses.size == other.courses.size

@@ -57,6 +57,52 @@ spec fn World.met_by_day(self, a: Int, b: Int, eve: World) -> Bool {
     or eve.league_of(a) == @league_of(b) and @league_of(a) == eve.league_of(b)
 }
 
+// Each boat has heard all that was in last night's logbooks of those that it met by day, and
+// nothing else.
+spec fn World.are_heard_at_sea(self, logbooks: [Logbook], eve: World) -> Bool {
+  logbooks.size == eve.logbooks.size and every boat, logbook in logbooks {
+    (every subject: Subject {
+      any teller, told in eve.logbooks {
+        told.about(subject) == logbook.about(subject) and @met_by_day(teller, boat, eve)
+      }
+    })
+      and every teller, told in eve.logbooks {
+        if @met_by_day(teller, boat, eve) { logbook.is_as_fresh_as(told) }
+      }
+  }
+}
+
+// No boat moves more than a league, so those in one place at noon are side by side or crossing.
+proof fn noon_is_where_boats_meet(world: World, at_dawn: [Size], eve: World) {
+  require at_dawn.size == world.courses.size
+  require every boat, league in at_dawn {
+    eve.league_of(boat) == league and (world.courses[boat].league - league).abs() <= 1
+  }
+
+  claim every a in 0..at_dawn.size {
+    every b in 0..at_dawn.size {
+      (at_dawn[a] + world.courses[a].league == at_dawn[b] + world.courses[b].league)
+        == world.met_by_day(a, b, eve)
+    }
+  }
+}
+
+// Each boat has heard all that was in the `earlier` logbooks of those that it lies with. Anything
+// else that it knows, it sees tonight.
+spec fn World.has_talked_at_night(self, earlier: [Logbook]) -> Bool {
+  @logbooks.size == earlier.size and every boat, logbook in @logbooks {
+    (every subject: Subject {
+      logbook.about(subject) is some(news) and @shows(news, @league_of(boat))
+        or any teller, told in earlier {
+          told.about(subject) == logbook.about(subject) and @league_of(teller) == @league_of(boat)
+        }
+    })
+      and every teller, told in earlier {
+        if @league_of(teller) == @league_of(boat) { logbook.is_as_fresh_as(told) }
+      }
+  }
+}
+
 // Whether what was in the teller's logbook last night can reach the listener today: the teller met
 // by day a boat that lies with the listener tonight. That boat may be either of the two.
 spec fn World.can_tell(self, teller: Int, listener: Int, eve: World) -> Bool {
@@ -79,6 +125,25 @@ spec fn World.boats_learned_fairly(self, eve: World) -> Bool {
   }
 }
 
+// No boat keeps anything back from those that it meets.
+spec fn World.boats_told_all(self, eve: World) -> Bool {
+  every boat, logbook in @logbooks {
+    every teller, told in eve.logbooks {
+      if @can_tell(teller, boat, eve) { logbook.is_as_fresh_as(told) }
+    }
+  }
+}
+
+// Those two rules follow from the day's two meetings, at sea and then at night.
+proof fn meetings_pass_news(dusk: World, eve: World) {
+  require dusk.logbooks.size == dusk.courses.size
+  require any heard: List<Logbook> {
+    dusk.are_heard_at_sea(heard, eve) and dusk.has_talked_at_night(heard)
+  }
+
+  claim dusk.boats_learned_fairly(eve) and dusk.boats_told_all(eve)
+}
+
 // Whatever is new at a home is in the logbook of a boat that lies in its port tonight.
 spec fn World.homes_heard_only_boats(self, earlier: [Logbook]) -> Bool {
   earlier.size == @homes.size and every player in 0..@homes.size {
@@ -91,15 +156,6 @@ spec fn World.homes_heard_only_boats(self, earlier: [Logbook]) -> Bool {
           @logbooks,
           @leagues(),
         )
-    }
-  }
-}
-
-// No boat keeps anything back from those that it meets.
-spec fn World.boats_told_all(self, eve: World) -> Bool {
-  every boat, logbook in @logbooks {
-    every teller, told in eve.logbooks {
-      if @can_tell(teller, boat, eve) { logbook.is_as_fresh_as(told) }
     }
   }
 }

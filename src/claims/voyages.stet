@@ -2,6 +2,13 @@
 
 part of world
 
+// `dawn` is the world once the boats had looked for orders.
+spec fn World.has_kept_rules_of_sailing(self, dawn: World, eve: World) -> Bool {
+  @has_obeyed_orders(eve) and every port in 0..@markets.size {
+    @has_berthed_fairly(dawn, port) and @has_kept_crates(dawn, port)
+  }
+}
+
 // Each boat has followed its own orders. All that other boats can do is keep it waiting for a
 // berth, or trade against it. Orders that wait at home change only when their boat is there to take
 // them.
@@ -73,9 +80,14 @@ spec fn World.crates_of(self, boat: Int, good: Int) -> Int {
   if @holds.get(boat) is some(hold) { hold.crates_of(good) } else { 0 }
 }
 
-proof fn boats_follow_their_calls(dusk: World, dawn: World) {
+proof fn work_keeps_its_rules(dusk: World, dawn: World) {
   require dusk.has_worked_from(dawn)
   claim every boat, course in dawn.courses { dusk.has_followed(course, boat, dawn) }
+  claim every port in 0..dusk.markets.size {
+    dusk.has_berthed_fairly(dawn, port) and dusk.has_kept_crates(dawn, port)
+  } by {
+    ports_keep_their_rules(dusk, dawn, port)
+  }
 }
 
 proof fn ports_keep_their_rules(dusk: World, dawn: World, port: Size) {
