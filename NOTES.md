@@ -20,7 +20,6 @@ None.
 ## Other rules
 - Names match exactly, with their capitals and accents, but an accent may be stored with its letter or after it. No two boats share a name, even in different fleets, and no two ports share a league.
 - A line ends with a line feed, with or without carriage returns beside it. Tabs are allowed anywhere, and a comment may be in an older encoding than UTF-8.
-- A revision replaces the whole of the earlier file for that turn, and not just the boats that it names.
 - Two files are copies if they differ only in their comments, or in which `voyage` or `standing` comes first.
 - A trade of exactly 1000000 crates is a trade of `all`. It gives a reason even if all its crates are traded, and two files that differ only in that are copies.
 - If a `voyage` or `standing` line is lost or becomes a comment, its calls go to the boat above.
@@ -28,8 +27,13 @@ None.
 - A call can name each good once. A trade in a good that the port doesn't deal in is accepted and does nothing, since refusing it would give away news.
 - Ports never run out of coins, and buy and sell a given crate at the same price.
 - A home only listens to the boats in its port. It passes no news to them, or to another player with the same home port, and it doesn't see even its own market when no boat is there.
+- A trade that stops gives the first reason that holds when the day's trading at the port is over, before the town's change, and a price in a reason is that of the next crate. For buying: not dealt in here, hold full, sold out, too dear, too few coins. For selling: not dealt in here, none left aboard, warehouse full, too cheap.
+- A boat that lies at its home port is counted from the report's own day, and is never overdue. It's due on that day just if it has no calls left, and is then drawn as "home now". Neither orders that are waiting nor a sighting of a boat elsewhere move its due day.
+- A report has no receipt in a new game, or in one that was saved before there were receipts, until a turn is played.
+- A game that was saved before boats kept accounts plays on, with accounts that begin empty. A boat that has been away since then has no due day, and so is never overdue, until one of its entries comes home, except while it lies at home. Any other older save has all its due days at once.
+- The map has a row for each league, but more than three in a row with no port or sighting share one, marked `:`.
 - The club is trusted. Order files have no signature, so whoever carries the stick can read one, or write one in a rival's name. Whoever holds the saved game can make anyone's report, or edit it and mend its checksum.
 - A seed may be small, though a player who knows the rest of the setup can then find it from a report, and foresee every draw.
 - The club decides when a game ends. There is no last turn, and no score but the boats' coins.
 - A save doesn't keep growing while the boats keep coming home.
-- A save with the right checksum is called damaged if it holds an impossible game. Any that can't be read is put down to a newer program, even if someone edited it and mended its checksum.
+- A save that someone edited so that it can't be read is put down to a newer program, if they mended its checksum.

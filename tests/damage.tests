@@ -1,5 +1,5 @@
-// Shows what damage to an order file is caught, and what isn't. README.md gives these figures. A
-// file has no checksum, since players type it.
+// Shows what damage to an order file is caught, and what isn't. A file has no checksum, since
+// players type it.
 
 import /src/helpers { mistake_in }
 import /src/inbox { Verdict }

@@ -1,6 +1,6 @@
-// A slow, plain version of the rules in README.md, and nothing else. It forgets nothing: everyone
-// keeps every fact that has ever reached them. It shares only types with the library, so that a
-// slip can't be in both.
+// A slow, plain version of the rules in README.md and NOTES.md, and nothing else. It forgets
+// nothing: everyone keeps every fact that has ever reached them. It shares only types with the
+// library, so that a slip can't be in both.
 
 import random
 import /src/account { BoatAccount, CallsLeft, Entry, Event, Taking, Visit }
