@@ -145,11 +145,11 @@ To change the library, start with [turns.stet](turns.stet), which has these call
 The compiler proves these for every call that returns. The exact rules for a day are in [src/claims/](src/claims/).
 
 - **Files.** The same files in any order, or with second copies, leave exactly the same game. Reading an order file never panics, and it can give orders only to the boats of the player that it names.
-- **Verdicts and receipts.** A player's highest readable revision is accepted, unless different orders share it. Only an accepted file changes the waiting orders, and the receipt says truly what happened. `check` and `play` give the same verdicts, which depend on no news.
+- **Verdicts and receipts.** A player's highest readable revision is accepted, unless different orders share it. The accepted file's orders are left for the boats, no other file is obeyed, and the receipt says truly what happened. `check` and `play` give the same verdicts, which depend on no news.
 - **Sailing.** A boat follows its own orders. Rivals can keep it waiting and trade against it, but can't send it anywhere.
 - **Berths.** As many boats get in as there are berths for, and none gets in ahead of one that has waited longer.
 - **Trade.** Trading makes and loses no crate, and goes on until no more can be done. Each crate is dealt at the quoted price, within the boat's order, limit, purse and hold.
-- **News.** News travels only aboard boats, and none is held back. Every piece was true on its date, and older news never replaces newer. What a day does in one place doesn't depend on any other place, and the draws don't depend on the play.
+- **News.** News travels only aboard boats, and none is held back. Every piece was true on its date, and older news never replaces newer. A day's sailing and trading in one place don't depend on any other place, and the draws don't depend on the play.
 - **Reports.** A report has the chart, the date, and the news, receipt, orders, accounts and due days that are at the player's home. It depends on nothing else.
 - **Accounts.** A boat makes a true entry for each taking of orders and each call, with the right reason for a trade that falls short. Only its owner's boats carry the entries. Each is reported once, in the turn when it comes home, and none is skipped.
 - **Due days.** A boat is never home before its due day, and is home on just that day if it waits for no berth. It's called overdue just if it's away and that day has come, and then it really has been kept waiting.
